@@ -1,0 +1,21 @@
+# Notes
+
+## Open questions about the spec
+- **Does "counts all takers alike" include someone whose ancestor can receive?** Some wills read
+  "per capita" that way. Here it doesn't, since the spec says that nobody receives through a branch
+  whose ancestor has taken it.
+- **Where does division by branch start when the whole first generation is gone?** Here it still
+  starts at the first generation (strict per stirpes), since the spec says "at every branch". Some
+  laws start at the first generation that has a taker.
+- **When does the fallback receive?** Here it's only when nobody in the tree can, and then it gets
+  everything. Giving it an empty branch's portion would reduce the others' shares.
+
+## Rules that must always hold
+1. The shares, including any fallback recipient's, add up to exactly one.
+2. Nobody receives through a branch whose ancestor has already taken it.
+3. A branch with no eligible recipient gets nothing, and never reduces anyone else's share.
+4. Everyone who can receive, and has no ancestor who can, gets a share above zero. Nobody else in
+   the tree gets anything.
+5. Each share is the exact fraction that the chosen rule gives, however large the tree is.
+6. A share's path runs from the root to its recipient, and its arithmetic gives that share.
+7. A comparison shows the same shares as distributing under each rule would.
