@@ -1,0 +1,116 @@
+// Exact fractions of any size. A share's denominator can double with each generation, so it soon
+// outgrows an Int.
+import big { Nat }
+
+// A fraction that's zero or more. It's kept in lowest terms, so `==` compares values.
+pub type Fraction { pub readonly numerator: Nat, pub readonly denominator: Nat }
+  claim @denominator.value() > 0
+
+pub Fraction is Equal
+
+pub Fraction is Shown {
+  // Writes a fraction as "2/9", and a whole number as "1".
+  fn text(self) -> Text {
+    if @denominator.to_u64() == 1 { "{@numerator}" } else { "{@numerator}/{@denominator}" }
+  }
+}
+
+pub fn Fraction.of(numerator: Int, denominator: Int) -> Fraction {
+  require numerator >= 0, denominator > 0
+
+  claim result.is_ratio(numerator, denominator)
+
+  reduced(Nat.from_u64(u64(numerator)), Nat.from_u64(u64(denominator)))
+}
+
+pub fn Fraction.zero() -> Fraction {
+  claim result.top() == 0
+
+  Fraction { numerator: Nat.zero(), denominator: Nat.from_u64(1) }
+}
+
+pub fn Fraction.one() -> Fraction {
+  claim result.top() == 1 and result.bottom() == 1
+
+  Fraction { numerator: Nat.from_u64(1), denominator: Nat.from_u64(1) }
+}
+
+pub fn Fraction.add(self, other: Fraction) -> Fraction {
+  claim result.is_ratio(
+    @top() * other.bottom() + other.top() * @bottom(),
+    @bottom() * other.bottom(),
+  )
+
+  numerator = @numerator.mul(other.denominator).add(other.numerator.mul(@denominator))
+  reduced(numerator, @denominator.mul(other.denominator))
+}
+
+pub fn Fraction.mul(self, other: Fraction) -> Fraction {
+  claim result.is_ratio(@top() * other.top(), @bottom() * other.bottom())
+
+  // Canceling crosswise first is much faster than reducing the product, if either factor is small.
+  left = reduced(@numerator, other.denominator)
+  right = reduced(other.numerator, @denominator)
+  Fraction {
+    numerator: left.numerator.mul(right.numerator),
+    denominator: left.denominator.mul(right.denominator),
+  }
+}
+
+// Returns -1, 0 or 1, as this fraction is less than, equal to or greater than the other.
+pub fn Fraction.compare(self, other: Fraction) -> Int {
+  claim result == (@top() * other.bottom() - other.top() * @bottom()).sign()
+
+  @numerator.mul(other.denominator).compare(other.numerator.mul(@denominator))
+}
+
+fn reduced(numerator: Nat, denominator: Nat) -> Fraction {
+  proved require denominator.value() > 0
+
+  claim result.is_ratio(numerator.value(), denominator.value())
+
+  divisor = common_divisor(numerator, denominator)
+  Fraction {
+    numerator: divide(numerator, divisor).quotient,
+    denominator: divide(denominator, divisor).quotient,
+  }
+}
+
+// Euclid's algorithm. `Nat.gcd` gives the same answer, but has no claim that a proof could use.
+fn common_divisor(a: Nat, b: Nat) -> Nat {
+  claim result.value() == gcd(a.value(), b.value())
+
+  var larger = a, smaller = b
+  while not smaller.is_zero() {
+    invariant gcd(larger.value(), smaller.value()) == gcd(a.value(), b.value())
+    decreases smaller.value()
+
+    remainder = divide(larger, smaller).remainder
+    larger = replace(edit smaller, remainder)
+  }
+
+  larger
+}
+
+fn divide(dividend: Nat, divisor: Nat) -> big.NatDivision {
+  proved require divisor.value() > 0
+
+  dividend.div_rem(divisor) else panic("the divisor isn't zero")
+}
+
+// The claims are written in terms of these definitions, which are never compiled.
+
+pub spec fn Fraction.top(self) -> Int { @numerator.value() }
+pub spec fn Fraction.bottom(self) -> Int { @denominator.value() }
+
+pub spec fn Fraction.is_ratio(self, top: Int, bottom: Int) -> Bool {
+  @top() * bottom == top * @bottom()
+}
+
+spec fn gcd(a: Int, b: Int) -> Int {
+  decreases b
+
+  claim if a >= 0 and b > 0 { result > 0 and a % result == 0 and b % result == 0 }
+
+  if b <= 0 { a } else { gcd(b, a % b) }
+}
