@@ -3,5 +3,8 @@
 pub module
 
 import ./fraction
+import ./tree
 
 pub type Fraction = fraction.Fraction
+pub type Tree = tree.Tree
+pub type TreeError = tree.TreeError
