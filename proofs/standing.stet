@@ -1,0 +1,52 @@
+// Lemmas that say what a member's standing is in terms of their parent and successors.
+part of standing
+
+spec fn has_open_successor(members: [Member], head: Int, from: Int) -> Bool {
+  any position, member in members {
+    position >= from
+      and member.parent is some(parent)
+      and parent == head
+      and branch_has_recipient(members, position)
+  }
+}
+
+proof fn taken_above_by_parent(members: [Member], position: Int) {
+  require is_tree(members), 0 <= position < members.size
+
+  claim ancestor_can_receive(members, position)
+    == (members[position].parent is some(parent)
+      and (members[parent].can_receive or ancestor_can_receive(members, parent)))
+}
+
+proof fn recipient_by_successor(members: [Member], head: Int) {
+  require is_tree(members), 0 <= head < members.size
+
+  claim branch_has_recipient(members, head)
+    == (members[head].can_receive or has_open_successor(members, head, 0))
+
+  prove every position in 0..members.size {
+    is_in_branch(members, position, head)
+      == (position == head or is_in_successor_branch(members, position, head))
+  } by {
+    branch_by_successor(members, position, head)
+  }
+}
+
+spec fn is_in_successor_branch(members: [Member], position: Int, head: Int) -> Bool {
+  any successor, member in members {
+    member.parent is some(parent) and parent == head and is_in_branch(members, position, successor)
+  }
+}
+
+// A branch is its head and the branches of the head's successors.
+proof fn branch_by_successor(members: [Member], position: Int, head: Int) {
+  require is_tree(members), 0 <= position < members.size
+  decreases position
+
+  claim is_in_branch(members, position, head)
+    == (position == head or is_in_successor_branch(members, position, head))
+
+  prove is_in_branch(members, position, position)
+
+  if members[position].parent is some(parent) { branch_by_successor(members, parent, head) }
+}

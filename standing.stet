@@ -1,0 +1,96 @@
+// Decides who takes, who passes something down and who is left out. That's the same under every
+// rule, since the rules only differ in how much.
+import ./tree { Member, Tree, is_tree }
+
+part proofs/standing
+
+pub type Standing =
+  | takes          // They can receive, and no ancestor can.
+  | passes_down    // They can't receive, but someone below them takes.
+  | no_recipient   // Nobody in their branch can receive, and no ancestor can.
+  | ancestor_took  // An ancestor takes, so it doesn't matter whether they could.
+
+// Whether any of the whole reaches a member, either to keep or to pass down.
+internal fn Standing.is_reached(self) -> Bool { self is :takes | :passes_down }
+
+// Returns each member's standing, by position.
+internal fn find_standings(tree: Tree) -> List<Standing> {
+  claim result.size == tree.members.size
+  claim every position, standing in result { standing == standing_of(tree.members, position) }
+
+  has_recipient = find_branches_with_recipients(tree)
+  var standings = List<Standing>()
+  for position, member in tree.members {
+    invariant standings.size == position
+    invariant every done, standing in standings { standing == standing_of(tree.members, done) }
+
+    is_taken = member.parent is some(parent) and standings[parent] is :takes | :ancestor_took
+    proof taken_above_by_parent(tree.members, position)
+    standings.push(decide(is_taken, member.can_receive, has_recipient[position]))
+  }
+
+  standings
+}
+
+table decide(is_taken: Bool, can_receive: Bool, has_recipient: Bool) -> Standing {
+  true  | _     | _     => :ancestor_took
+  false | true  | _     => :takes
+  false | false | true  => :passes_down
+  false | false | false => :no_recipient
+}
+
+fn find_branches_with_recipients(tree: Tree) -> List<Bool> {
+  claim result.size == tree.members.size
+  claim every head, found in result { found == branch_has_recipient(tree.members, head) }
+
+  var found = tree.members.map(member => member.can_receive)
+
+  // Going backward settles all of a member's successors before the member.
+  for position, member in reverse tree.members {
+    invariant found.size == tree.members.size
+    invariant every head in 0..found.size {
+      found[head]
+        == (tree.members[head].can_receive or has_open_successor(tree.members, head, position))
+    }
+
+    proof recipient_by_successor(tree.members, position)
+    if found[position] and member.parent is some(parent) { found[parent] = true }
+  }
+
+  prove every head in 0..found.size { found[head] == branch_has_recipient(tree.members, head) } by {
+    recipient_by_successor(tree.members, head)
+  }
+
+  found
+}
+
+// The claims are written in terms of these definitions, which are never compiled.
+
+// Whether a member is `head` or is anywhere below it.
+internal spec fn is_in_branch(members: [Member], position: Int, head: Int) -> Bool {
+  decreases position
+
+  claim if result { head <= position }
+
+  if position == head { return true }
+  0 <= position < members.size
+    and members[position].parent is some(parent)
+    and parent < position
+    and is_in_branch(members, parent, head)
+}
+
+internal spec fn branch_has_recipient(members: [Member], head: Int) -> Bool {
+  any position, member in members { member.can_receive and is_in_branch(members, position, head) }
+}
+
+internal spec fn ancestor_can_receive(members: [Member], position: Int) -> Bool {
+  any head, member in members {
+    member.can_receive and head != position and is_in_branch(members, position, head)
+  }
+}
+
+internal spec fn standing_of(members: [Member], position: Int) -> Standing {
+  if ancestor_can_receive(members, position) { return :ancestor_took }
+  if members.get(position) is some(member) and member.can_receive { return :takes }
+  if branch_has_recipient(members, position) { :passes_down } else { :no_recipient }
+}
