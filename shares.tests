@@ -5,6 +5,8 @@ fn summary(tree: Tree, rule: Rule) -> Text {
 }
 
 expect summary(family(), :by_branch) == "Ben 1/3, Dee 1/3, Flo 1/6, Gus 1/6"
+expect summary(family(), :by_head) == "Ben 1/4, Dee 1/4, Flo 1/4, Gus 1/4"
+expect summary(family(), :by_generation) == "Ben 1/3, Dee 2/9, Flo 2/9, Gus 2/9"
 
 test "a root that can receive takes everything" {
   expect summary(outline("Ada*\n  Ben*"), each(Rule.all)) == "Ada 1"
@@ -13,6 +15,29 @@ test "a root that can receive takes everything" {
 test "by branch, the first generation is split even if all of it is gone" {
   tree = outline("Ada\n  Ben\n    Cy*\n  Dee\n    Eve*\n    Flo*")
   expect summary(tree, :by_branch) == "Cy 1/2, Eve 1/4, Flo 1/4"
+}
+
+test "by generation, a generation with no taker passes the pool on whole" {
+  tree = outline("Ada\n  Ben\n    Cy*\n  Dee\n    Eve*\n    Flo*")
+  expect summary(tree, :by_generation) == "Cy 1/3, Eve 1/3, Flo 1/3"
+}
+
+test "by generation, what's left is pooled again at each generation" {
+  tree = outline("""
+    Ada
+      Ben*
+      Cy
+        Dee*
+        Eve
+          Flo*
+      Gus
+        Hal
+          Ivy*
+          Jo*
+          Kit
+    """)
+
+  expect summary(tree, :by_generation) == "Ben 1/3, Dee 2/9, Flo 4/27, Ivy 4/27, Jo 4/27"
 }
 
 test "a tree with no recipient is refused" {

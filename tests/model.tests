@@ -1,0 +1,124 @@
+// Compares the package with a slow, plain model that's written from the spec's words. The model has
+// its own tree and its own arithmetic, and calls nothing of the package's.
+import big { Nat }
+import shares { Rule, Tree }
+
+data Person { name: Text, can_receive: Bool, successors: List<Person> }
+
+// A fraction that's never reduced.
+data Amount { top: Nat, bottom: Nat }
+
+fn whole() -> Amount { Amount { top: Nat.from_u64(1), bottom: Nat.from_u64(1) } }
+fn Amount.times(self, n: Size) -> Amount { Amount { ..self, top: @top.mul(Nat.from_u64(u64(n))) } }
+
+fn Amount.over(self, n: Size) -> Amount {
+  Amount { ..self, bottom: @bottom.mul(Nat.from_u64(u64(n))) }
+}
+
+fn has_recipient(person: Person) -> Bool {
+  person.can_receive or person.successors.any(has_recipient)
+}
+
+fn by_branch(person: Person, amount: Amount) -> List<(Text, Amount)> {
+  if person.can_receive { return [(person.name, amount)] }
+  branches = person.successors.filter(has_recipient)
+  branches.flat_map(branch => by_branch(branch, amount.over(branches.size)))
+}
+
+fn takers(person: Person) -> List<Text> {
+  if person.can_receive { [person.name] } else { person.successors.flat_map(takers) }
+}
+
+fn by_head(root: Person) -> List<(Text, Amount)> {
+  names = takers(root)
+  names.map(name => (name, whole().over(names.size)))
+}
+
+// As in section 2-106 of the Uniform Probate Code, the pool is divided at the nearest generation
+// that has a taker.
+fn by_generation(generation: [Person], pool: Amount) -> List<(Text, Amount)> {
+  if generation.is_empty() { return [] }
+  taking = generation.filter(person => person.can_receive)
+  gone = generation.filter(person => not person.can_receive and has_recipient(person))
+  next = gone.flat_map(person => person.successors)
+  if taking.is_empty() { return by_generation(next, pool) }
+  portion = pool.over(taking.size + gone.size)
+  taking.map(person => (person.name, portion)) + by_generation(next, portion.times(gone.size))
+}
+
+fn model_shares(root: Person, rule: Rule) -> List<(Text, Amount)> {
+  match rule {
+    :by_branch => by_branch(root, whole())
+    :by_head => by_head(root)
+    :by_generation => by_generation([root], whole())
+  }
+}
+
+// A member is named for its position. The root comes first, and its `parent` isn't used.
+data Row { parent: Int, can_receive: Bool }
+
+fn person_at(rows: [Row], position: Int) -> Person {
+  var successors = List<Person>()
+  for later in position + 1..rows.size {
+    if rows[later].parent == position { successors.push(person_at(rows, later)) }
+  }
+
+  Person { name: "{position}", can_receive: rows[position].can_receive, successors }
+}
+
+fn tree_of(rows: [Row]) -> Tree {
+  var tree = Tree.new("0", rows[0].can_receive)
+  for position in 1..rows.size {
+    tree.add("{position}", "{rows[position].parent}", rows[position].can_receive)
+  }
+
+  tree
+}
+
+fn expect_agreement(rows: [Row]) {
+  tree = tree_of(rows)
+  root = person_at(rows, 0)
+  for rule in Rule.all {
+    expected = Map.of_pairs(model_shares(root, rule))
+    if expected.is_empty() {
+      expect shares.distribute(tree, rule) fails shares.NoRecipient { .. }
+      continue
+    }
+
+    found = shares.distribute(tree, rule).shares
+    expect found.map(share => share.recipient).sorted() == expected.keys().sorted()
+    for share in found {
+      amount = expected[share.recipient]
+      expect share.fraction.numerator.mul(amount.bottom)
+        == amount.top.mul(share.fraction.denominator)
+    }
+  }
+}
+
+fn try_every_tree(edit rows: List<Row>, most_members: Int) {
+  expect_agreement(rows)
+  if rows.size == most_members { return }
+  for parent in 0..rows.size {
+    for can_receive in [false, true] {
+      rows.push(Row { parent, can_receive })
+      try_every_tree(edit rows, most_members)
+      _ = rows.pop()
+    }
+  }
+}
+
+test "every tree of up to six members agrees with the model" {
+  var rows: List<Row> = [Row { parent: 0, can_receive: each(false, true) }]
+  try_every_tree(edit rows, 6)
+}
+
+// Parents are recent members, and only a third can receive, so that shares travel a long way down.
+test "larger trees agree with the model" (picks: List<(u8, u8)>) {
+  var rows: List<Row> = [Row { parent: 0, can_receive: false }]
+  for (back, mark) in picks {
+    parent = rows.size - 1 - Int(back) % min(rows.size, 6)
+    rows.push(Row { parent, can_receive: mark % 3 == 2 })
+  }
+
+  expect_agreement(rows)
+}
