@@ -19,3 +19,8 @@
 5. Each share is the exact fraction that the chosen rule gives, however large the tree is.
 6. A share's path runs from the root to its recipient, and its arithmetic gives that share.
 7. A comparison shows the same shares as distributing under each rule would.
+
+## Other rules
+- A fallback who is also in the tree is treated as the tree says. They take as a member if they
+  can, and if nobody can receive, the call is refused rather than paying someone who's marked as
+  unable to.

@@ -40,8 +40,30 @@ test "by generation, what's left is pooled again at each generation" {
   expect summary(tree, :by_generation) == "Ben 1/3, Dee 2/9, Flo 4/27, Ivy 4/27, Jo 4/27"
 }
 
-test "a tree with no recipient is refused" {
-  expect distribute(outline(each("Ada", "Ada\n  Ben")), each(Rule.all)) fails NoRecipient {}
+test "a tree with no recipient and no fallback is refused" {
+  expect distribute(outline(each("Ada", "Ada\n  Ben")), each(Rule.all)) fails :no_fallback
+}
+
+test "the fallback gets everything if nobody can receive" {
+  found = distribute(outline("Ada\n  Ben"), each(Rule.all), fallback: "State")
+  expect found.shares == [Share { recipient: "State", fraction: Fraction.one(), is_fallback: true }]
+  expect found.share_of("State") == Fraction.one() and found.share_of("Ada") == Fraction.zero()
+}
+
+test "the fallback doesn't get an empty branch's portion" {
+  rule = each(Rule.all)
+  found = distribute(family(), rule, fallback: "State")
+  expect found.shares == distribute(family(), rule).shares
+  expect found.share_of("State") == Fraction.zero()
+}
+
+test "a fallback who is in the tree is treated as the tree says" {
+  expect distribute(family(), :by_head, fallback: "Ben").share_of("Ben") == Fraction.of(1, 4)
+  expect distribute(
+    outline("Ada\n  Ben"),
+    :by_head,
+    fallback: "Ben",
+  ) fails :fallback_cannot_receive("Ben")
 }
 
 test "a member's share and standing are found by name" {

@@ -81,7 +81,7 @@ fn expect_agreement(rows: [Row]) {
   for rule in Rule.all {
     expected = Map.of_pairs(model_shares(root, rule))
     if expected.is_empty() {
-      expect shares.distribute(tree, rule) fails shares.NoRecipient { .. }
+      expect shares.distribute(tree, rule) fails :no_fallback
       continue
     }
 
