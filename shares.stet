@@ -3,9 +3,11 @@
 pub module
 
 import ./fraction
-import ./rule { find_portions, find_splits }
+import ./rule { Split, find_portions, find_splits }
 import ./standing { find_standings }
 import ./tree
+
+part paths
 
 pub type Fraction = fraction.Fraction
 pub type Rule = rule.Rule
@@ -26,6 +28,7 @@ pub type Distribution {
   // The tree as it was distributed. The lists below are indexed by its positions.
   tree: Tree,
   standings: List<Standing>,
+  splits: List<Split>,
   portions: List<Fraction>,
 }
 
@@ -45,14 +48,15 @@ pub NoRecipient is Shown {
 // Divides the whole among those in the tree who take. If nobody does, it all goes to the fallback.
 pub fn distribute(tree: Tree, rule: Rule, fallback: Str? = none) -> Distribution fails NoRecipient {
   standings = find_standings(tree)
-  portions = find_portions(tree, find_splits(tree, standings, rule))
+  splits = find_splits(tree, standings, rule)
+  portions = find_portions(tree, splits)
   shares: List<Share> = if standings[0].is_reached() {
     takers_shares(tree, standings, portions)
   } else {
     [fallback_share(tree, fallback)]
   }
 
-  Distribution { rule, shares, fallback, tree, standings, portions }
+  Distribution { rule, shares, fallback, tree, standings, splits, portions }
 }
 
 fn fallback_share(tree: Tree, fallback: Str?) -> Share fails NoRecipient {

@@ -73,3 +73,24 @@ test "a member's share and standing are found by name" {
   expect found.standing_of("Kit") == :ancestor_took
   expect found.share_of("Zed") is none and found.standing_of("Zed") is none
 }
+
+fn steps_to(name: Str, rule: Rule) -> List<Text> {
+  path = distribute(family(), rule).path_of(name) else panic("{name} takes")
+  path.map(step => "{step.name} *{step.pooled}/{step.ways} = {step.portion}")
+}
+
+expect steps_to("Flo", :by_branch) == ["Ada *1/1 = 1", "Eve *1/3 = 1/3", "Flo *1/2 = 1/6"]
+expect steps_to("Flo", :by_head) == ["Ada *1/1 = 1", "Eve *1/1 = 1", "Flo *1/4 = 1/4"]
+expect steps_to("Flo", :by_generation) == ["Ada *1/1 = 1", "Eve *1/3 = 1/3", "Flo *2/3 = 2/9"]
+
+test "someone who gets nothing has no path" {
+  found = distribute(family(), each(Rule.all), fallback: "State")
+  expect found.path_of(each("Ada", "Kit", "Ivy", "State", "Zed")) is none
+}
+
+test "the fallback's path is one step" {
+  found = distribute(outline("Ada\n  Ben"), :by_branch, fallback: "State")
+  path: List<Step> = [Step { name: "State", pooled: 1, ways: 1, portion: Fraction.one() }]
+  expect found.path_of("State") == path
+  expect found.path_of(each("Ada", "Zed")) is none
+}

@@ -77,6 +77,32 @@ internal fn Tree.position_of(self, name: Str) -> Size? {
   @positions.get(name)
 }
 
+// Returns the positions on the line of descent from the root to a member, including both.
+internal fn Tree.line_to(self, position: Size) -> List<Size> {
+  require position < @members.size
+
+  claim is_line_to(@members, result, position)
+
+  var line: List<Size> = [position], current = position
+  while @members[current].parent is some(parent) {
+    decreases current
+
+    line.push(parent)
+    current = parent
+  }
+
+  line.reverse()
+  line
+}
+
+internal spec fn is_line_to(members: [Member], line: [Size], position: Int) -> Bool {
+  line.size > 0
+    and line[0] == 0
+    and line[line.size - 1] == position
+    and (every each in line { each < members.size })
+    and every i in 1..line.size { members[line[i]].parent == line[i - 1] }
+}
+
 // The root comes first, and everyone else comes after their parent, one generation down.
 internal spec fn is_tree(members: [Member]) -> Bool {
   members.size > 0 and every position, member in members {

@@ -1,7 +1,7 @@
 // Compares the package with a slow, plain model that's written from the spec's words. The model has
 // its own tree and its own arithmetic, and calls nothing of the package's.
 import big { Nat }
-import shares { Rule, Tree }
+import shares { Fraction, Rule, Share, Step, Tree }
 
 data Person { name: Text, can_receive: Bool, successors: List<Person> }
 
@@ -13,6 +13,10 @@ fn Amount.times(self, n: Size) -> Amount { Amount { ..self, top: @top.mul(Nat.fr
 
 fn Amount.over(self, n: Size) -> Amount {
   Amount { ..self, bottom: @bottom.mul(Nat.from_u64(u64(n))) }
+}
+
+fn Amount.equals(self, fraction: Fraction) -> Bool {
+  fraction.numerator.mul(@bottom) == @top.mul(fraction.denominator)
 }
 
 fn has_recipient(person: Person) -> Bool {
@@ -75,6 +79,23 @@ fn tree_of(rows: [Row]) -> Tree {
   tree
 }
 
+fn names_down_to(person: Person, name: Str) -> List<Text> {
+  if person.name == name { return [person.name] }
+  below = person.successors.flat_map(successor => names_down_to(successor, name))
+  if below.is_empty() { [] } else { [person.name] + below }
+}
+
+fn expect_sound_path(root: Person, share: Share, path: [Step]) {
+  expect path.map(step => step.name) == names_down_to(root, share.recipient)
+  var amount = whole()
+  for step in path {
+    amount = amount.times(step.pooled).over(step.ways)
+    expect amount.equals(step.portion)
+  }
+
+  expect amount.equals(share.fraction)
+}
+
 fn expect_agreement(rows: [Row]) {
   tree = tree_of(rows)
   root = person_at(rows, 0)
@@ -85,12 +106,13 @@ fn expect_agreement(rows: [Row]) {
       continue
     }
 
-    found = shares.distribute(tree, rule).shares
+    distribution = shares.distribute(tree, rule)
+    found = distribution.shares
     expect found.map(share => share.recipient).sorted() == expected.keys().sorted()
     for share in found {
+      expect_sound_path(root, share, distribution.path_of(share.recipient) else [])
       amount = expected[share.recipient]
-      expect share.fraction.numerator.mul(amount.bottom)
-        == amount.top.mul(share.fraction.denominator)
+      expect amount.equals(share.fraction)
     }
   }
 }
