@@ -94,3 +94,39 @@ test "the fallback's path is one step" {
   expect found.path_of("State") == path
   expect found.path_of(each("Ada", "Zed")) is none
 }
+
+test "a taker's explanation shows the working" {
+  expect distribute(family(), :by_generation).explain("Flo") == """
+    Flo receives 2/9 by generation.
+      Ada passes down the whole.
+      Eve passes down 1/3, from 1 split 3 ways.
+      Flo takes 2/9, from 2 pooled portions of 1/3 split 3 ways.
+    """
+
+  expect distribute(family(), :by_branch).explain("Dee") == """
+    Dee receives 1/3 by branch.
+      Ada passes down the whole.
+      Cy passes down 1/3, from 1 split 3 ways.
+      Dee takes 1/3, undivided.
+    """
+
+  expect distribute(outline("Ada*"), :by_head).explain("Ada")
+    == "Ada receives 1 by head.\n  Ada takes the whole."
+}
+
+test "everyone else is told why they get nothing" {
+  found = distribute(family(), each(Rule.all))
+  expect found.explain("Eve") == "Eve can't receive, so their portion passes down."
+  expect found.explain("Hal") == "Hal receives nothing, because nobody in their branch can receive."
+  expect found.explain("Zed") is none
+  expect distribute(outline("Ada\n  Ben*\n    Cy*\n      Dee*"), :by_head).explain("Dee")
+    == "Dee receives nothing, because Ben takes their branch."
+}
+
+test "the fallback is told whether they were needed" {
+  expect distribute(family(), :by_head, fallback: "State").explain("State")
+    == "State receives nothing as the fallback, because someone in the tree can receive."
+
+  expect distribute(outline("Ada"), :by_head, fallback: "State").explain("State")
+    == "State receives the whole as the fallback, because nobody in the tree can receive."
+}
