@@ -2,12 +2,13 @@
 
 pub module
 
+import unicode
 import ./fraction
 import ./rule { Split, find_portions, find_splits }
 import ./standing { find_standings }
 import ./tree
 
-part paths
+part comparison, paths
 
 pub type Fraction = fraction.Fraction
 pub type Rule = rule.Rule

@@ -130,3 +130,30 @@ test "the fallback is told whether they were needed" {
   expect distribute(outline("Ada"), :by_head, fallback: "State").explain("State")
     == "State receives the whole as the fallback, because nobody in the tree can receive."
 }
+
+test "a comparison is printed as a table" {
+  expect "{compare(family())}" == """
+    recipient  by branch  by head  by generation  best off
+    Ben        1/3        1/4      1/3            by branch or by generation
+    Dee        1/3        1/4      2/9            by branch
+    Flo        1/6        1/4      2/9            by head
+    Gus        1/6        1/4      2/9            by head
+
+    """
+}
+
+test "a comparison has the fallback if nobody else can receive" {
+  expect compare(outline("Ada")) fails :no_fallback
+  expect "{compare(outline("Ada"), fallback: "State")}" == """
+    recipient         by branch  by head  by generation  best off
+    State (fallback)  1          1        1              any rule
+
+    """
+}
+
+test "two rules agree only if they do for everyone" {
+  cousins = compare(outline("Ada\n  Ben\n    Cy*\n  Dee\n    Eve*\n    Flo*"))
+  expect cousins.rules_agree(:by_head, :by_generation)
+  expect not cousins.rules_agree(:by_branch, :by_generation)
+  expect not compare(family()).rules_agree(:by_branch, :by_generation)  // They do for Ben.
+}

@@ -109,6 +109,8 @@ fn expect_agreement(rows: [Row]) {
     distribution = shares.distribute(tree, rule)
     found = distribution.shares
     expect found.map(share => share.recipient).sorted() == expected.keys().sorted()
+    compared = shares.compare(tree).rows.map(row => (row.recipient, row.under(rule)))
+    expect compared == found.map(share => (share.recipient, share.fraction))
     for share in found {
       expect_sound_path(root, share, distribution.path_of(share.recipient) else [])
       amount = expected[share.recipient]

@@ -1,0 +1,66 @@
+// Sets the rules side by side. They always have the same recipients, and differ only in how much.
+part of shares
+
+// One row for each recipient, in the order that they were added to the tree.
+pub data Comparison { rows: List<ComparedShare> }
+
+pub data ComparedShare {
+  recipient: Text,
+  is_fallback: Bool,
+  by_branch: Fraction,
+  by_head: Fraction,
+  by_generation: Fraction,
+}
+
+pub fn compare(tree: Tree, fallback: Str? = none) -> Comparison fails NoRecipient {
+  by_branch = distribute(tree, :by_branch, fallback).shares
+  by_head = distribute(tree, :by_head, fallback).shares
+  by_generation = distribute(tree, :by_generation, fallback).shares
+  rows = List.filled_by(by_branch.size, index => ComparedShare {
+    recipient: by_branch[index].recipient,
+    is_fallback: by_branch[index].is_fallback,
+    by_branch: by_branch[index].fraction,
+    by_head: by_head[index].fraction,
+    by_generation: by_generation[index].fraction,
+  })
+
+  Comparison { rows }
+}
+
+pub fn ComparedShare.under(self, rule: Rule) -> Fraction {
+  match rule {
+    :by_branch => @by_branch
+    :by_head => @by_head
+    :by_generation => @by_generation
+  }
+}
+
+// Returns the rule that gives this recipient the most, or all of those that tie.
+pub fn ComparedShare.best_rules(self) -> List<Rule> {
+  Rule.all.filter(rule => Rule.all.all(other => @under(rule).compare(@under(other)) >= 0))
+}
+
+// Whether two rules give every recipient the same share.
+pub fn Comparison.rules_agree(self, first: Rule, second: Rule) -> Bool {
+  @rows.all(row => row.under(first) == row.under(second))
+}
+
+pub Comparison is Shown {
+  // Writes a table with a line for each recipient.
+  fn text(self) -> Text {
+    heading: List<Text> = ["recipient"] + Rule.all.map(rule => "{rule.title}") + ["best off"]
+    unicode.format_table([heading] + @rows.map(cells_of), [])
+  }
+}
+
+fn cells_of(row: ComparedShare) -> List<Text> {
+  name = if row.is_fallback { "{row.recipient} (fallback)" } else { row.recipient }
+  best = row.best_rules()
+  verdict = if best.size == Rule.all.size {
+    "any rule"
+  } else {
+    best.map(rule => rule.title).join(" or ")
+  }
+
+  [name] + Rule.all.map(rule => "{row.under(rule)}") + [verdict]
+}
