@@ -1,0 +1,63 @@
+// Runs very wide and very deep trees through the package, which has no limit on either.
+import big { Nat }
+import shares { Fraction, Rule, Tree }
+
+fn check(holds: Bool, what: Str) {
+  if not holds { panic("expected that {what}") }
+}
+
+fn check_totals(tree: Tree, recipients: Int) {
+  comparison = shares.compare(tree)
+  check(comparison.rows.size == recipients, "there are {recipients} recipients")
+  for rule in Rule.all {
+    var total = Fraction.zero()
+    for row in comparison.rows { total = total.add(row.under(rule)) }
+    check(total == Fraction.one(), "the shares {rule.title} add up to one")
+  }
+}
+
+// Branch n has n successors who take, so every branch has a different denominator.
+fn check_wide(branches: Int) {
+  var tree = Tree.new("root", can_receive: false)
+  for branch in 1..=branches {
+    tree.add("{branch}", parent: "root", can_receive: false)
+    for n in 0..branch {
+      tree.add("{branch}.{n}", parent: "{branch}", can_receive: true)
+    }
+  }
+
+  check_totals(tree, branches * (branches + 1) / 2)
+}
+
+// One line of descent, on which only the last can receive.
+fn check_chain(generations: Int) {
+  var tree = Tree.new("0", can_receive: false)
+  for n in 1..=generations {
+    tree.add("{n}", parent: "{n - 1}", can_receive: n == generations)
+  }
+
+  check_totals(tree, 1)
+
+  found = shares.distribute(tree, :by_generation)
+  check(found.path_of("{generations}")?.size == generations + 1, "the path is complete")
+  check(found.explain("{generations}")?.count("\n") == generations + 1, "each step is explained")
+}
+
+// Each generation has one taker and one who passes down, so the shares keep halving.
+fn check_comb(generations: Int) {
+  var tree = Tree.new("0", can_receive: false)
+  for n in 1..=generations {
+    tree.add("taker {n}", parent: "{n - 1}", can_receive: true)
+    tree.add("{n}", parent: "{n - 1}", can_receive: n == generations)
+  }
+
+  check_totals(tree, generations + 1)
+  last = shares.distribute(tree, :by_branch).share_of("{generations}")
+  check(last?.denominator == Nat.from_u64(2).pow(generations), "the smallest share is exact")
+}
+
+fn main() {
+  check_wide(1415)  // About a million recipients.
+  check_chain(1_000_000)
+  check_comb(10_000)
+}
