@@ -1,8 +1,12 @@
 // The rules of division. Each one gives every member a split, which turns the portion that reached
 // their parent into their own.
 import ./fraction { Fraction }
-import ./standing { Standing }
-import ./tree { Member, Tree }
+import ./standing {
+  Standing, are_standings, gets_portion, passes_down, portion_comes_from_parent, takes,
+}
+import ./tree { Member, Tree, generation_of, is_tree, parent_of }
+
+part proofs/rule
 
 // - By branch, or per stirpes, a portion that can't be taken is split equally among the branches
 //   below it.
@@ -20,6 +24,10 @@ internal data Split { pooled: Size, ways: Size } where ways > 0
 
 // Returns each member's split, by position.
 internal fn find_splits(tree: Tree, standings: [Standing], rule: Rule) -> List<Split> {
+  proved require are_standings(tree.members, standings)
+
+  claim are_splits(tree.members, rule, result)
+
   census = take_census(tree, standings)
   List.filled_by(tree.members.size, position => {
     census.split_for(tree.members[position], standings[position], rule)
@@ -28,8 +36,15 @@ internal fn find_splits(tree: Tree, standings: [Standing], rule: Rule) -> List<S
 
 // Returns the portion that reaches each member, whether they keep it or pass it down.
 internal fn find_portions(tree: Tree, splits: [Split]) -> List<Fraction> {
+  proved require splits.size == tree.members.size
+
+  claim are_portions(tree.members, splits, result)
+
   var portions = List<Fraction>()
   for position, split in splits {
+    invariant portions.size == position
+    invariant every done in 0..position { follows(tree.members, splits, portions, done) }
+
     ratio = Fraction.of(split.pooled, split.ways)
     portions.push(match tree.members[position].parent {
       some(parent) => portions[parent].mul(ratio)
@@ -50,6 +65,10 @@ type Census {
 }
 
 fn take_census(tree: Tree, standings: [Standing]) -> Census {
+  proved require are_standings(tree.members, standings)
+
+  claim result.counts(tree.members, tree.members.size)
+
   zeros = List.filled(tree.members.size, Size(0))
   var census = Census {
     takers: 0,
@@ -59,6 +78,8 @@ fn take_census(tree: Tree, standings: [Standing]) -> Census {
   }
 
   for position, member in tree.members {
+    invariant census.counts(tree.members, position)
+
     match standings[position] {
       :takes => census.takers += 1
       :passes_down => census.passing_by_generation[member.generation] += 1
@@ -85,4 +106,96 @@ fn Census.split_for(self, member: Member, standing: Standing, rule: Rule) -> Spl
       ways: @reached_by_generation[member.generation],
     }
   }
+}
+
+// The claims are written in terms of these definitions, which are never compiled. Each count is of
+// the members before position `end`.
+
+internal spec fn count_takers(members: [Member], end: Int) -> Int {
+  range_list(0, end).count(i => takes(members, i))
+}
+
+internal spec fn count_reached_successors(members: [Member], parent: Int, end: Int) -> Int {
+  range_list(0, end).count(i => gets_portion(members, i) and parent_of(members, i) == parent)
+}
+
+internal spec fn count_reached_in(members: [Member], generation: Int, end: Int) -> Int {
+  range_list(0, end)
+    .count(i => gets_portion(members, i) and generation_of(members, i) == generation)
+}
+
+internal spec fn count_passing_in(members: [Member], generation: Int, end: Int) -> Int {
+  range_list(0, end).count(i => passes_down(members, i) and generation_of(members, i) == generation)
+}
+
+spec fn Census.counts(self, members: [Member], end: Int) -> Bool {
+  @takers == count_takers(members, end)
+    and @reached_by_parent.size == members.size
+    and @reached_by_generation.size == members.size
+    and @passing_by_generation.size == members.size
+    and (every key, n in @reached_by_parent { n == count_reached_successors(members, key, end) })
+    and (every key, n in @reached_by_generation { n == count_reached_in(members, key, end) })
+    and (every key, n in @passing_by_generation { n == count_passing_in(members, key, end) })
+}
+
+internal spec fn pooled_for(members: [Member], rule: Rule, position: Int) -> Int {
+  if not gets_portion(members, position) { return 0 }
+  if position == 0 or rule is not :by_generation { return 1 }
+  count_passing_in(members, generation_of(members, position) - 1, members.size)
+}
+
+internal spec fn ways_for(members: [Member], rule: Rule, position: Int) -> Int {
+  if position == 0 or not gets_portion(members, position) { return 1 }
+  match rule {
+    :by_branch => count_reached_successors(members, parent_of(members, position), members.size)
+    :by_head => if takes(members, position) { count_takers(members, members.size) } else { 1 }
+    :by_generation => count_reached_in(members, generation_of(members, position), members.size)
+  }
+}
+
+internal spec fn are_splits(members: [Member], rule: Rule, splits: [Split]) -> Bool {
+  splits.size == members.size and every position, split in splits {
+    split.pooled == pooled_for(members, rule, position)
+      and split.ways == ways_for(members, rule, position)
+  }
+}
+
+// Whether a member's portion is their split of their parent's, or for the root, of the whole.
+internal spec fn follows(
+  members: [Member],
+  splits: [Split],
+  portions: [Fraction],
+  position: Int,
+) -> Bool {
+  portion = portions.get(position) else return false
+  split = splits.get(position) else return false
+  if position == 0 { return portion.is_ratio(split.pooled, split.ways) }
+  above = portions.get(parent_of(members, position)) else return false
+  portion.is_ratio(above.top() * split.pooled, above.bottom() * split.ways)
+}
+
+internal spec fn are_portions(members: [Member], splits: [Split], portions: [Fraction]) -> Bool {
+  portions.size == members.size
+    and every position in 0..portions.size { follows(members, splits, portions, position) }
+}
+
+// Whether a fraction is what the rule gives a member: the product of the splits on their path.
+internal spec fn is_due(fraction: Fraction, members: [Member], rule: Rule, position: Int) -> Bool {
+  fraction.is_ratio(due_top(members, rule, position), due_bottom(members, rule, position))
+}
+
+internal spec fn due_top(members: [Member], rule: Rule, position: Int) -> Int {
+  decreases position
+
+  parent = parent_of(members, position)
+  above = if 0 <= parent < position { due_top(members, rule, parent) } else { 1 }
+  above * pooled_for(members, rule, position)
+}
+
+internal spec fn due_bottom(members: [Member], rule: Rule, position: Int) -> Int {
+  decreases position
+
+  parent = parent_of(members, position)
+  above = if 0 <= parent < position { due_bottom(members, rule, parent) } else { 1 }
+  above * ways_for(members, rule, position)
 }

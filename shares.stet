@@ -4,9 +4,11 @@ pub module
 
 import unicode
 import ./fraction
-import ./rule { Split, find_portions, find_splits }
-import ./standing { find_standings }
-import ./tree
+import ./rule {
+  portion_is_due, Split, are_portions, are_splits, find_portions, find_splits, is_due,
+}
+import ./standing { anyone_can_receive, are_standings, find_standings, takes, whole_reaches_root }
+import ./tree { Member }
 
 part comparison, paths
 
@@ -32,6 +34,9 @@ pub type Distribution {
   splits: List<Split>,
   portions: List<Fraction>,
 }
+  claim are_standings(@tree.members, @standings)
+  claim are_splits(@tree.members, @rule, @splits)
+  claim are_portions(@tree.members, @splits, @portions)
 
 // Nobody in the tree can receive, and no fallback can take their place.
 pub type NoRecipient = no_fallback | fallback_cannot_receive(Text)
@@ -48,9 +53,28 @@ pub NoRecipient is Shown {
 
 // Divides the whole among those in the tree who take. If nobody does, it all goes to the fallback.
 pub fn distribute(tree: Tree, rule: Rule, fallback: Str? = none) -> Distribution fails NoRecipient {
+  claim succeeds
+    == (anyone_can_receive(tree.members) or fallback is some(name) and not tree.has(name))
+  claim if succeeds { are_due(result.shares, tree.members, rule, fallback) }
+  claim if succeeds {
+    every share in result.shares { share.fraction.top() > 0 }
+  }
+
+  claim if succeeds {
+    result.rule == rule and result.fallback == fallback and identical(result.tree, tree)
+  }
+
   standings = find_standings(tree)
   splits = find_splits(tree, standings, rule)
   portions = find_portions(tree, splits)
+  proof whole_reaches_root(tree.members)
+  prove every position, portion in portions {
+    is_due(portion, tree.members, rule, position)
+      and if takes(tree.members, position) { portion.top() > 0 }
+  } by {
+    portion_is_due(tree.members, rule, splits, portions, position)
+  }
+
   shares: List<Share> = if standings[0].is_reached() {
     takers_shares(tree, standings, portions)
   } else {
@@ -69,8 +93,14 @@ fn fallback_share(tree: Tree, fallback: Str?) -> Share fails NoRecipient {
 }
 
 fn takers_shares(tree: Tree, standings: [Standing], portions: [Fraction]) -> List<Share> {
+  proved require are_standings(tree.members, standings), portions.size == tree.members.size
+
+  claim lists_takers(result, tree.members, portions, tree.members.size)
+
   var shares = List<Share>()
   for position, member in tree.members {
+    invariant lists_takers(shares, tree.members, portions, position)
+
     if standings[position] is :takes {
       shares.push(Share {
         recipient: member.name,
@@ -96,4 +126,42 @@ pub fn Distribution.share_of(self, name: Str) -> Fraction? {
 // Says whether a member takes, or why not. Returns none for a name that isn't in the tree.
 pub fn Distribution.standing_of(self, name: Str) -> Standing? {
   @standings[try @tree.position_of(name)]
+}
+
+// The claims are written in terms of these definitions, which are never compiled.
+
+// The positions before `end` of the members who take.
+spec fn takers(members: [Member], end: Int) -> [Int] {
+  claim every position in result { 0 <= position < end and takes(members, position) }
+
+  range_list(0, end).filter(position => takes(members, position))
+}
+
+spec fn lists_takers(shares: [Share], members: [Member], portions: [Fraction], end: Int) -> Bool {
+  end <= members.size
+    and end <= portions.size
+    and shares.size == takers(members, end).size
+    and every index, position in takers(members, end) {
+      shares[index].recipient == members[position].name
+        and not shares[index].is_fallback
+        and shares[index].fraction == portions[position]
+    }
+}
+
+// Each taker has one share, which is what the rule gives them, and nobody else has any. If nobody
+// can receive, the fallback has it all.
+spec fn are_due(shares: [Share], members: [Member], rule: Rule, fallback: Str?) -> Bool {
+  if not anyone_can_receive(members) {
+    return shares is [only]
+      and only.is_fallback
+      and fallback == only.recipient
+      and only.fraction.is_ratio(1, 1)
+  }
+
+  shares.size == takers(members, members.size).size
+    and every index, position in takers(members, members.size) {
+      shares[index].recipient == members[position].name
+        and not shares[index].is_fallback
+        and is_due(shares[index].fraction, members, rule, position)
+    }
 }

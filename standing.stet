@@ -1,6 +1,6 @@
 // Decides who takes, who passes something down and who is left out. That's the same under every
 // rule, since the rules only differ in how much.
-import ./tree { Member, Tree, is_tree }
+import ./tree { Member, Tree, is_tree, parent_of }
 
 part proofs/standing
 
@@ -15,8 +15,7 @@ internal fn Standing.is_reached(self) -> Bool { self is :takes | :passes_down }
 
 // Returns each member's standing, by position.
 internal fn find_standings(tree: Tree) -> List<Standing> {
-  claim result.size == tree.members.size
-  claim every position, standing in result { standing == standing_of(tree.members, position) }
+  claim are_standings(tree.members, result)
 
   has_recipient = find_branches_with_recipients(tree)
   var standings = List<Standing>()
@@ -83,6 +82,10 @@ internal spec fn branch_has_recipient(members: [Member], head: Int) -> Bool {
   any position, member in members { member.can_receive and is_in_branch(members, position, head) }
 }
 
+internal spec fn anyone_can_receive(members: [Member]) -> Bool {
+  any member in members { member.can_receive }
+}
+
 internal spec fn ancestor_can_receive(members: [Member], position: Int) -> Bool {
   any head, member in members {
     member.can_receive and head != position and is_in_branch(members, position, head)
@@ -90,7 +93,26 @@ internal spec fn ancestor_can_receive(members: [Member], position: Int) -> Bool 
 }
 
 internal spec fn standing_of(members: [Member], position: Int) -> Standing {
+  opaque
+
   if ancestor_can_receive(members, position) { return :ancestor_took }
   if members.get(position) is some(member) and member.can_receive { return :takes }
   if branch_has_recipient(members, position) { :passes_down } else { :no_recipient }
+}
+
+internal spec fn takes(members: [Member], position: Int) -> Bool {
+  standing_of(members, position) is :takes
+}
+
+internal spec fn passes_down(members: [Member], position: Int) -> Bool {
+  standing_of(members, position) is :passes_down
+}
+
+internal spec fn gets_portion(members: [Member], position: Int) -> Bool {
+  takes(members, position) or passes_down(members, position)
+}
+
+internal spec fn are_standings(members: [Member], standings: [Standing]) -> Bool {
+  standings.size == members.size
+    and every position, standing in standings { standing == standing_of(members, position) }
 }

@@ -85,6 +85,9 @@ internal fn Tree.line_to(self, position: Size) -> List<Size> {
 
   var line: List<Size> = [position], current = position
   while @members[current].parent is some(parent) {
+    invariant line.size > 0 and line[0] == position and line[line.size - 1] == current
+    invariant every each in line { each < @members.size }
+    invariant every i in 1..line.size { @members[line[i - 1]].parent == line[i] }
     decreases current
 
     line.push(parent)
@@ -103,11 +106,22 @@ internal spec fn is_line_to(members: [Member], line: [Size], position: Int) -> B
     and every i in 1..line.size { members[line[i]].parent == line[i - 1] }
 }
 
+// A member's parent or generation, or -1 if there isn't one.
+internal spec fn parent_of(members: [Member], position: Int) -> Int {
+  if members.get(position)?.parent is some(parent) { parent } else { -1 }
+}
+
+internal spec fn generation_of(members: [Member], position: Int) -> Int {
+  if members.get(position) is some(member) { member.generation } else { -1 }
+}
+
 // The root comes first, and everyone else comes after their parent, one generation down.
 internal spec fn is_tree(members: [Member]) -> Bool {
   members.size > 0 and every position, member in members {
     if member.parent is some(parent) {
-      parent < position and member.generation == members[parent].generation + 1
+      parent < position
+        and member.generation == members[parent].generation + 1
+        and member.generation <= position
     } else {
       position == 0 and member.generation == 0
     }

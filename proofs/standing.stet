@@ -50,3 +50,29 @@ proof fn branch_by_successor(members: [Member], position: Int, head: Int) {
 
   if members[position].parent is some(parent) { branch_by_successor(members, parent, head) }
 }
+
+internal proof fn portion_comes_from_parent(members: [Member], position: Int) {
+  require is_tree(members), 0 < position < members.size
+
+  claim if gets_portion(members, position) { passes_down(members, parent_of(members, position)) }
+
+  taken_above_by_parent(members, position)
+  recipient_by_successor(members, position)
+  recipient_by_successor(members, parent_of(members, position))
+}
+
+internal proof fn whole_reaches_root(members: [Member]) {
+  require is_tree(members)
+
+  claim gets_portion(members, 0) == anyone_can_receive(members)
+
+  prove every position in 0..members.size { is_in_branch(members, position, 0) } by {
+    root_heads_all(members, position)
+  }
+}
+
+proof fn root_heads_all(members: [Member], position: Int) {
+  require is_tree(members), 0 <= position < members.size
+
+  claim is_in_branch(members, position, 0)
+}
