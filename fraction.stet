@@ -2,6 +2,8 @@
 // outgrows an Int.
 import big { Nat }
 
+part proofs/fraction
+
 // A fraction that's zero or more. It's kept in lowest terms, so `==` compares values.
 pub type Fraction { pub readonly numerator: Nat, pub readonly denominator: Nat }
   claim @denominator.value() > 0
@@ -105,6 +107,28 @@ pub spec fn Fraction.bottom(self) -> Int { @denominator.value() }
 
 pub spec fn Fraction.is_ratio(self, top: Int, bottom: Int) -> Bool {
   @top() * bottom == top * @bottom()
+}
+
+internal spec fn add_up_to_one(fractions: [Fraction]) -> Bool {
+  sum_top(fractions) == sum_bottom(fractions)
+}
+
+// The sum as it's taught at school, a/b + c/d = (ad + cb)/bd, with nothing canceled.
+internal spec fn sum_top(fractions: [Fraction]) -> Int {
+  decreases fractions.size
+
+  last = fractions.last() else return 0
+  rest = fractions[..fractions.size - 1]
+  sum_top(rest) * last.bottom() + last.top() * sum_bottom(rest)
+}
+
+internal spec fn sum_bottom(fractions: [Fraction]) -> Int {
+  decreases fractions.size
+
+  claim result > 0
+
+  last = fractions.last() else return 1
+  sum_bottom(fractions[..fractions.size - 1]) * last.bottom()
 }
 
 spec fn gcd(a: Int, b: Int) -> Int {

@@ -1,12 +1,13 @@
 // The rules of division. Each one gives every member a split, which turns the portion that reached
 // their parent into their own.
-import ./fraction { Fraction }
+import ./fraction { Fraction, add_up_to_one, bottom_is_common, sum_bottom, sum_in_units }
 import ./standing {
-  Standing, are_standings, gets_portion, passes_down, portion_comes_from_parent, takes,
+  Standing, are_standings, gets_portion, passes_down, portion_comes_from_parent,
+  portion_goes_to_successor, takers, takes,
 }
 import ./tree { Member, Tree, generation_of, is_tree, parent_of }
 
-part proofs/rule
+part proofs/rule, proofs/total
 
 // - By branch, or per stirpes, a portion that can't be taken is split equally among the branches
 //   below it.

@@ -3,11 +3,14 @@
 pub module
 
 import unicode
-import ./fraction
+import ./fraction { add_up_to_one }
 import ./rule {
-  portion_is_due, Split, are_portions, are_splits, find_portions, find_splits, is_due,
+  Split, are_portions, are_splits, find_portions, find_splits, is_due, portion_is_due,
+  takers_get_the_whole,
 }
-import ./standing { anyone_can_receive, are_standings, find_standings, takes, whole_reaches_root }
+import ./standing {
+  anyone_can_receive, are_standings, find_standings, takers, takes, whole_reaches_root,
+}
 import ./tree { Member }
 
 part comparison, paths
@@ -55,6 +58,7 @@ pub NoRecipient is Shown {
 pub fn distribute(tree: Tree, rule: Rule, fallback: Str? = none) -> Distribution fails NoRecipient {
   claim succeeds
     == (anyone_can_receive(tree.members) or fallback is some(name) and not tree.has(name))
+  claim if succeeds { add_up_to_one(result.shares.map(share => share.fraction)) }
   claim if succeeds { are_due(result.shares, tree.members, rule, fallback) }
   claim if succeeds {
     every share in result.shares { share.fraction.top() > 0 }
@@ -79,6 +83,18 @@ pub fn distribute(tree: Tree, rule: Rule, fallback: Str? = none) -> Distribution
     takers_shares(tree, standings, portions)
   } else {
     [fallback_share(tree, fallback)]
+  }
+
+  prove add_up_to_one(shares.map(share => share.fraction)) by {
+    if standings[0].is_reached() {
+      takers_get_the_whole(
+        tree.members,
+        rule,
+        splits,
+        portions,
+        shares.map(share => share.fraction),
+      )
+    }
   }
 
   Distribution { rule, shares, fallback, tree, standings, splits, portions }
@@ -129,13 +145,6 @@ pub fn Distribution.standing_of(self, name: Str) -> Standing? {
 }
 
 // The claims are written in terms of these definitions, which are never compiled.
-
-// The positions before `end` of the members who take.
-spec fn takers(members: [Member], end: Int) -> [Int] {
-  claim every position in result { 0 <= position < end and takes(members, position) }
-
-  range_list(0, end).filter(position => takes(members, position))
-}
 
 spec fn lists_takers(shares: [Share], members: [Member], portions: [Fraction], end: Int) -> Bool {
   end <= members.size

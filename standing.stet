@@ -112,6 +112,13 @@ internal spec fn gets_portion(members: [Member], position: Int) -> Bool {
   takes(members, position) or passes_down(members, position)
 }
 
+// The positions before `end` of the members who take.
+internal spec fn takers(members: [Member], end: Int) -> [Int] {
+  claim every position in result { 0 <= position < end and takes(members, position) }
+
+  range_list(0, end).filter(position => takes(members, position))
+}
+
 internal spec fn are_standings(members: [Member], standings: [Standing]) -> Bool {
   standings.size == members.size
     and every position, standing in standings { standing == standing_of(members, position) }

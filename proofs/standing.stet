@@ -61,6 +61,23 @@ internal proof fn portion_comes_from_parent(members: [Member], position: Int) {
   recipient_by_successor(members, parent_of(members, position))
 }
 
+internal proof fn portion_goes_to_successor(members: [Member], head: Int) {
+  require is_tree(members), 0 <= head < members.size, passes_down(members, head)
+
+  claim any position in 0..members.size {
+    parent_of(members, position) == head and gets_portion(members, position)
+  }
+
+  recipient_by_successor(members, head)
+  prove every position in 0..members.size {
+    if parent_of(members, position) == head and branch_has_recipient(members, position) {
+      gets_portion(members, position)
+    }
+  } by {
+    taken_above_by_parent(members, position)
+  }
+}
+
 internal proof fn whole_reaches_root(members: [Member]) {
   require is_tree(members)
 

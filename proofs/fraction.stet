@@ -1,0 +1,35 @@
+// Lemmas that turn a sum of fractions into a sum of whole numbers, over a common denominator.
+part of fraction
+
+// The numerator that a fraction has over the denominator `scale`.
+internal spec fn Fraction.units(self, scale: Int) -> Int { @top() * scale / @bottom() }
+
+internal proof fn bottom_is_common(fractions: [Fraction], index: Int) {
+  require 0 <= index < fractions.size
+
+  claim fractions[index].is_ratio(
+    fractions[index].units(sum_bottom(fractions)),
+    sum_bottom(fractions),
+  )
+
+  bottom_divides(fractions, index)
+}
+
+proof fn bottom_divides(fractions: [Fraction], index: Int) {
+  require 0 <= index < fractions.size
+  decreases fractions.size
+
+  claim sum_bottom(fractions) % fractions[index].bottom() == 0
+
+  if index < fractions.size - 1 { bottom_divides(fractions[..fractions.size - 1], index) }
+}
+
+internal proof fn sum_in_units(fractions: [Fraction], scale: Int) {
+  require every fraction in fractions { fraction.is_ratio(fraction.units(scale), scale) }
+  decreases fractions.size
+
+  claim sum_top(fractions) * scale
+    == fractions.sum(fraction => fraction.units(scale)) * sum_bottom(fractions)
+
+  if fractions.size > 0 { sum_in_units(fractions[..fractions.size - 1], scale) }
+}
