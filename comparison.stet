@@ -13,6 +13,12 @@ pub data ComparedShare {
 }
 
 pub fn compare(tree: Tree, fallback: Str? = none) -> Comparison fails NoRecipient {
+  claim succeeds
+    == (anyone_can_receive(tree.members) or fallback is some(name) and not tree.has(name))
+  claim if succeeds {
+    every rule in Rule.all { are_due(result.column(rule), tree.members, rule, fallback) }
+  }
+
   by_branch = distribute(tree, :by_branch, fallback).shares
   by_head = distribute(tree, :by_head, fallback).shares
   by_generation = distribute(tree, :by_generation, fallback).shares
@@ -63,4 +69,12 @@ fn cells_of(row: ComparedShare) -> List<Text> {
   }
 
   [name] + Rule.all.map(rule => "{row.under(rule)}") + [verdict]
+}
+
+spec fn Comparison.column(self, rule: Rule) -> [Share] {
+  @rows.map(row => Share {
+    recipient: row.recipient,
+    fraction: row.under(rule),
+    is_fallback: row.is_fallback,
+  })
 }

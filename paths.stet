@@ -9,6 +9,13 @@ pub data Step { name: Text, pooled: Size, ways: Size, portion: Fraction }
 // Returns the steps from the root down to a recipient, whose share is the last step's portion. The
 // fallback's path is a single step. Returns none for anyone who gets nothing.
 pub fn Distribution.path_of(self, name: Str) -> List<Step>? {
+  claim if @tree.position_of(name) is some(position) {
+    match result {
+      some(path) => takes(@tree.members, position) and @is_path_to(path, position)
+      none => not takes(@tree.members, position)
+    }
+  }
+
   if @tree.position_of(name) is some(position) {
     return if @standings[position] is :takes { @path_to(position) } else { none }
   }
@@ -18,7 +25,15 @@ pub fn Distribution.path_of(self, name: Str) -> List<Step>? {
 }
 
 fn Distribution.path_to(self, recipient: Size) -> List<Step> {
-  @tree.line_to(recipient).map(position => Step {
+  proved require recipient < @tree.members.size, takes(@tree.members, recipient)
+
+  claim @is_path_to(result, recipient)
+
+  line = @tree.line_to(recipient)
+  proof portion_is_due(@tree.members, @rule, @splits, @portions, recipient)
+  proof if recipient > 0 { root_passes_down(@tree.members, recipient) }
+  prove every index in 0..line.size { follows(@tree.members, @splits, @portions, line[index]) }
+  line.map(position => Step {
     name: @tree.members[position].name,
     pooled: @splits[position].pooled,
     ways: @splits[position].ways,
@@ -48,6 +63,8 @@ pub fn Distribution.explain(self, name: Str) -> Text? {
 }
 
 fn Distribution.derivation(self, taker: Size) -> Text {
+  proved require taker < @tree.members.size, takes(@tree.members, taker)
+
   path = @path_to(taker)
   var text = "{@tree.members[taker].name} receives {@portions[taker]} {@rule.title}."
   for index, step in path {
@@ -68,4 +85,23 @@ fn working(above: Step, step: Step) -> Text {
 fn Distribution.taker_above(self, position: Size) -> Text {
   taker = @tree.line_to(position).first_where(above => @standings[above] is :takes)
   @tree.members[taker else panic("an ancestor took")].name
+}
+
+// A path starts at the root with the whole, and goes from parent to successor. Each step's
+// arithmetic is right, and the last step is the recipient's, with the share that they're due.
+spec fn Distribution.is_path_to(self, path: [Step], recipient: Size) -> Bool {
+  first = path.first() else return false
+  last = path.last() else return false
+  @tree.position_of(first.name) == 0
+    and first.portion.is_ratio(1, 1)
+    and (every index in 1..path.size { @is_next_step(path[index - 1], path[index]) })
+    and @tree.position_of(last.name) == recipient
+    and is_due(last.portion, @tree.members, @rule, recipient)
+}
+
+spec fn Distribution.is_next_step(self, above: Step, step: Step) -> Bool {
+  @tree.position_of(step.name) is some(position)
+    and @tree.members[position].parent == @tree.position_of(above.name)
+    and step.ways > 0
+    and step.portion.is_ratio(above.portion.top() * step.pooled, above.portion.bottom() * step.ways)
 }

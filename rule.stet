@@ -3,7 +3,7 @@
 import ./fraction { Fraction, add_up_to_one, bottom_is_common, sum_bottom, sum_in_units }
 import ./standing {
   Standing, are_standings, gets_portion, passes_down, portion_comes_from_parent,
-  portion_goes_to_successor, takers, takes,
+  portion_goes_to_successor, root_passes_down, takers, takes,
 }
 import ./tree { Member, Tree, generation_of, is_tree, parent_of }
 

@@ -5,11 +5,12 @@ pub module
 import unicode
 import ./fraction { add_up_to_one }
 import ./rule {
-  Split, are_portions, are_splits, find_portions, find_splits, is_due, portion_is_due,
+  Split, are_portions, are_splits, find_portions, find_splits, follows, is_due, portion_is_due,
   takers_get_the_whole,
 }
 import ./standing {
-  anyone_can_receive, are_standings, find_standings, takers, takes, whole_reaches_root,
+  ancestor_can_receive, anyone_can_receive, are_standings, find_standings, root_passes_down, takers,
+  takes, whole_reaches_root,
 }
 import ./tree { Member }
 
@@ -60,10 +61,8 @@ pub fn distribute(tree: Tree, rule: Rule, fallback: Str? = none) -> Distribution
     == (anyone_can_receive(tree.members) or fallback is some(name) and not tree.has(name))
   claim if succeeds { add_up_to_one(result.shares.map(share => share.fraction)) }
   claim if succeeds { are_due(result.shares, tree.members, rule, fallback) }
-  claim if succeeds {
-    every share in result.shares { share.fraction.top() > 0 }
-  }
-
+  claim if succeeds { pays_exactly_the_entitled(result.shares, tree.members) }
+  claim if succeeds { result.shares.all(share => share.fraction.top() > 0) }
   claim if succeeds {
     result.rule == rule and result.fallback == fallback and identical(result.tree, tree)
   }
@@ -131,7 +130,22 @@ fn takers_shares(tree: Tree, standings: [Standing], portions: [Fraction]) -> Lis
 
 // Returns zero for a member or a fallback who gets nothing, and none for any other name.
 pub fn Distribution.share_of(self, name: Str) -> Fraction? {
+  claim (result is not none) == (@tree.has(name) or @fallback == name)
+  claim if result is some(found) and @tree.position_of(name) is some(position) {
+    if takes(@tree.members, position) {
+      is_due(found, @tree.members, @rule, position)
+    } else {
+      found.top() == 0
+    }
+  }
+
+  claim if result is some(found) and not @tree.has(name) {
+    found.is_ratio(if anyone_can_receive(@tree.members) { 0 } else { 1 }, 1)
+  }
+
+  proof whole_reaches_root(@tree.members)
   if @tree.position_of(name) is some(position) {
+    proof portion_is_due(@tree.members, @rule, @splits, @portions, position)
     return if @standings[position] is :takes { @portions[position] } else { Fraction.zero() }
   }
 
@@ -141,6 +155,11 @@ pub fn Distribution.share_of(self, name: Str) -> Fraction? {
 
 // Says whether a member takes, or why not. Returns none for a name that isn't in the tree.
 pub fn Distribution.standing_of(self, name: Str) -> Standing? {
+  claim match @tree.position_of(name) {
+    some(position) => result == standing.standing_of(@tree.members, position)
+    none => result is none
+  }
+
   @standings[try @tree.position_of(name)]
 }
 
@@ -173,4 +192,12 @@ spec fn are_due(shares: [Share], members: [Member], rule: Rule, fallback: Str?) 
         and not shares[index].is_fallback
         and is_due(shares[index].fraction, members, rule, position)
     }
+}
+
+// A member's name is on a share if and only if they can receive, and no ancestor of theirs can.
+spec fn pays_exactly_the_entitled(shares: [Share], members: [Member]) -> Bool {
+  every position, member in members {
+    (any share in shares { share.recipient == member.name })
+      == (member.can_receive and not ancestor_can_receive(members, position))
+  }
 }

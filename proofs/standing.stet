@@ -78,6 +78,16 @@ internal proof fn portion_goes_to_successor(members: [Member], head: Int) {
   }
 }
 
+internal proof fn root_passes_down(members: [Member], position: Int) {
+  require is_tree(members), 0 < position < members.size
+  decreases position
+
+  claim if gets_portion(members, position) { passes_down(members, 0) }
+
+  portion_comes_from_parent(members, position)
+  if parent_of(members, position) > 0 { root_passes_down(members, parent_of(members, position)) }
+}
+
 internal proof fn whole_reaches_root(members: [Member]) {
   require is_tree(members)
 

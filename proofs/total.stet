@@ -165,16 +165,6 @@ proof fn root_takes_alone(members: [Member]) {
   }
 }
 
-proof fn root_passes_down(members: [Member], position: Int) {
-  require is_tree(members), 0 < position < members.size
-  decreases position
-
-  claim if gets_portion(members, position) { passes_down(members, 0) }
-
-  portion_comes_from_parent(members, position)
-  if parent_of(members, position) > 0 { root_passes_down(members, parent_of(members, position)) }
-}
-
 // By branch, each member who passes down has a pool of their own. By generation, they share one.
 spec fn pool_of(members: [Member], rule: Rule, position: Int) -> Int {
   if rule is :by_generation { generation_of(members, position) } else { position }
