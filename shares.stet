@@ -5,16 +5,16 @@ pub module
 import unicode
 import ./fraction { add_up_to_one }
 import ./rule {
-  Split, are_portions, are_splits, find_portions, find_splits, follows, is_due, portion_is_due,
-  takers_get_the_whole,
+  Split, are_portions, are_splits, due_bottom, due_top, find_portions, find_splits, follows, is_due,
+  portion_is_due, pooled_for, takers_get_the_whole, ways_for,
 }
 import ./standing {
-  ancestor_can_receive, anyone_can_receive, are_standings, find_standings, root_passes_down, takers,
-  takes, whole_reaches_root,
+  ancestor_can_receive, anyone_can_receive, are_standings, branch_has_recipient, find_standings,
+  gets_portion, is_in_branch, passes_down, root_passes_down, takers, takes, whole_reaches_root,
 }
-import ./tree { Member }
+import ./tree { Member, generation_of, is_tree, parent_of }
 
-part comparison, paths
+part comparison, paths, proofs/empty_branches
 
 pub type Fraction = fraction.Fraction
 pub type Rule = rule.Rule

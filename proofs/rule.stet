@@ -14,6 +14,7 @@ internal proof fn portion_is_due(
   decreases position
 
   claim is_due(portions[position], members, rule, position)
+  claim due_bottom(members, rule, position) > 0
   claim if gets_portion(members, position) { portions[position].top() > 0 }
 
   prove follows(members, splits, portions, position)

@@ -109,6 +109,10 @@ fn expect_agreement(rows: [Row]) {
     distribution = shares.distribute(tree, rule)
     found = distribution.shares
     expect found.map(share => share.recipient).sorted() == expected.keys().sorted()
+    var total = Fraction.zero()
+    for share in found { total = total.add(share.fraction) }
+    expect total == Fraction.one()
+
     compared = shares.compare(tree).rows.map(row => (row.recipient, row.under(rule)))
     expect compared == found.map(share => (share.recipient, share.fraction))
     for share in found {
@@ -145,4 +149,22 @@ test "larger trees agree with the model" (picks: List<(u8, u8)>) {
   }
 
   expect_agreement(rows)
+}
+
+test "empty branches change nothing, wherever they're added" (picks: List<(u8, u8, u8?)>) {
+  var plain = Tree.new("0", can_receive: false), padded = copy plain
+  var names: List<Text> = ["0"]
+  for index, (back, mark, padding) in picks {
+    if padding is some(pick) {
+      padded.add("empty {index}", parent: names[Int(pick) % names.size], can_receive: false)
+      names.push("empty {index}")
+    }
+
+    parent = index - Int(back) % min(index + 1, 6)
+    plain.add("{index + 1}", "{parent}", can_receive: mark % 3 == 2)
+    padded.add("{index + 1}", "{parent}", can_receive: mark % 3 == 2)
+    names.push("{index + 1}")
+  }
+
+  expect shares.compare(padded, fallback: "State") == shares.compare(plain, fallback: "State")
 }
