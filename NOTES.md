@@ -24,3 +24,6 @@
 - A fallback who is also in the tree is treated as the tree says. They take as a member if they
   can, and if nobody can receive, the call is refused rather than paying someone who's marked as
   unable to.
+- Names are compared byte for byte, so "Ann" and "ann" are two members. A member has one parent, so
+  someone who inherits along two lines needs two names, and counts as two heads.
+- A distribution is of the tree as it was. Changing the tree afterward doesn't affect it.
