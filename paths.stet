@@ -30,15 +30,29 @@ fn Distribution.path_to(self, recipient: Size) -> List<Step> {
   claim @is_path_to(result, recipient)
 
   line = @tree.line_to(recipient)
-  proof portion_is_due(@tree.members, @rule, @splits, @portions, recipient)
-  proof if recipient > 0 { root_passes_down(@tree.members, recipient) }
-  prove every index in 0..line.size { follows(@tree.members, @splits, @portions, line[index]) }
-  line.map(position => Step {
+  path = line.map(position => Step {
     name: @tree.members[position].name,
     pooled: @splits[position].pooled,
     ways: @splits[position].ways,
     portion: @portions[position],
   })
+
+  prove path[0].portion.is_ratio(1, 1) by {
+    if recipient > 0 { root_passes_down(@tree.members, recipient) }
+    prove follows(@tree.members, @splits, @portions, 0)
+    prove @splits[0].pooled == 1 and @splits[0].ways == 1
+  }
+
+  prove every index in 1..path.size { @is_next_step(path[index - 1], path[index]) } by {
+    prove follows(@tree.members, @splits, @portions, line[index])
+    prove parent_of(@tree.members, line[index]) == line[index - 1]
+  }
+
+  prove is_due(path[path.size - 1].portion, @tree.members, @rule, recipient) by {
+    portion_is_due(@tree.members, @rule, @splits, @portions, recipient)
+  }
+
+  path
 }
 
 // Says in English what a member or the fallback receives, and why. A taker's text has a further
