@@ -114,8 +114,6 @@ fn takers_shares(tree: Tree, standings: [Standing], portions: [Fraction]) -> Lis
 
   var shares = List<Share>()
   for position, member in tree.members {
-    invariant lists_takers(shares, tree.members, portions, position)
-
     if standings[position] is :takes {
       shares.push(Share {
         recipient: member.name,

@@ -24,7 +24,6 @@ internal fn find_standings(tree: Tree) -> List<Standing> {
     invariant every done, standing in standings { standing == standing_of(tree.members, done) }
 
     is_taken = member.parent is some(parent) and standings[parent] is :takes | :ancestor_took
-    proof taken_above_by_parent(tree.members, position)
     standings.push(decide(is_taken, member.can_receive, has_recipient[position]))
   }
 
@@ -46,7 +45,6 @@ fn find_branches_with_recipients(tree: Tree) -> List<Bool> {
 
   // Going backward settles all of a member's successors before the member.
   for position, member in reverse tree.members {
-    invariant found.size == tree.members.size
     invariant every head in 0..found.size {
       found[head]
         == (tree.members[head].can_receive or has_open_successor(tree.members, head, position))
@@ -54,10 +52,6 @@ fn find_branches_with_recipients(tree: Tree) -> List<Bool> {
 
     proof recipient_by_successor(tree.members, position)
     if found[position] and member.parent is some(parent) { found[parent] = true }
-  }
-
-  prove every head in 0..found.size { found[head] == branch_has_recipient(tree.members, head) } by {
-    recipient_by_successor(tree.members, head)
   }
 
   found

@@ -86,7 +86,6 @@ internal fn Tree.line_to(self, position: Size) -> List<Size> {
   var line: List<Size> = [position], current = position
   while @members[current].parent is some(parent) {
     invariant line.size > 0 and line[0] == position and line[line.size - 1] == current
-    invariant every each in line { each < @members.size }
     invariant every i in 1..line.size { @members[line[i - 1]].parent == line[i] }
     decreases current
 

@@ -115,6 +115,7 @@ proof fn same_standing(plain: [Member], padded: [Member], places: [Int], positio
     same_branch(plain, padded, places, other, position)
   }
 
+  // A standing depends only on who can receive above and below, and none of the padding can.
   prove ancestor_can_receive(plain, position) == ancestor_can_receive(padded, places[position])
   prove branch_has_recipient(plain, position) == branch_has_recipient(padded, places[position])
 }

@@ -17,8 +17,6 @@ internal proof fn portion_is_due(
   claim due_bottom(members, rule, position) > 0
   claim if gets_portion(members, position) { portions[position].top() > 0 }
 
-  prove follows(members, splits, portions, position)
-
   if members[position].parent is some(parent) {
     portion_is_due(members, rule, splits, portions, parent)
     portion_comes_from_parent(members, position)
@@ -40,8 +38,9 @@ proof fn pool_is_not_empty(members: [Member], rule: Rule, position: Int) {
 
   parent = parent_of(members, position)
   portion_comes_from_parent(members, position)
+
+  // The parent is one of those whom the pool counts.
   prove range_list(0, members.size)[parent] == parent
-  prove generation_of(members, parent) == generation_of(members, position) - 1
 }
 
 proof fn ratios_chain(above: Fraction, top: Int, bottom: Int, split: Split, portion: Fraction) {
@@ -50,9 +49,4 @@ proof fn ratios_chain(above: Fraction, top: Int, bottom: Int, split: Split, port
 
   claim portion.is_ratio(top * split.pooled, bottom * split.ways)
   claim if above.top() > 0 and split.pooled > 0 { portion.top() > 0 }
-
-  prove portion.top() * bottom * split.ways * above.bottom()
-    == above.top() * bottom * split.pooled * portion.bottom()
-  prove portion.top() * bottom * split.ways * above.bottom()
-    == top * split.pooled * portion.bottom() * above.bottom()
 }

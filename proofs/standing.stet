@@ -10,14 +10,6 @@ spec fn has_open_successor(members: [Member], head: Int, from: Int) -> Bool {
   }
 }
 
-proof fn taken_above_by_parent(members: [Member], position: Int) {
-  require is_tree(members), 0 <= position < members.size
-
-  claim ancestor_can_receive(members, position)
-    == (members[position].parent is some(parent)
-      and (members[parent].can_receive or ancestor_can_receive(members, parent)))
-}
-
 proof fn recipient_by_successor(members: [Member], head: Int) {
   require is_tree(members), 0 <= head < members.size
 
@@ -46,8 +38,6 @@ proof fn branch_by_successor(members: [Member], position: Int, head: Int) {
   claim is_in_branch(members, position, head)
     == (position == head or is_in_successor_branch(members, position, head))
 
-  prove is_in_branch(members, position, position)
-
   if members[position].parent is some(parent) { branch_by_successor(members, parent, head) }
 }
 
@@ -56,9 +46,7 @@ internal proof fn portion_comes_from_parent(members: [Member], position: Int) {
 
   claim if gets_portion(members, position) { passes_down(members, parent_of(members, position)) }
 
-  taken_above_by_parent(members, position)
   recipient_by_successor(members, position)
-  recipient_by_successor(members, parent_of(members, position))
 }
 
 internal proof fn portion_goes_to_successor(members: [Member], head: Int) {
@@ -69,13 +57,6 @@ internal proof fn portion_goes_to_successor(members: [Member], head: Int) {
   }
 
   recipient_by_successor(members, head)
-  prove every position in 0..members.size {
-    if parent_of(members, position) == head and branch_has_recipient(members, position) {
-      gets_portion(members, position)
-    }
-  } by {
-    taken_above_by_parent(members, position)
-  }
 }
 
 internal proof fn root_passes_down(members: [Member], position: Int) {
@@ -93,13 +74,5 @@ internal proof fn whole_reaches_root(members: [Member]) {
 
   claim gets_portion(members, 0) == anyone_can_receive(members)
 
-  prove every position in 0..members.size { is_in_branch(members, position, 0) } by {
-    root_heads_all(members, position)
-  }
-}
-
-proof fn root_heads_all(members: [Member], position: Int) {
-  require is_tree(members), 0 <= position < members.size
-
-  claim is_in_branch(members, position, 0)
+  prove every position in 0..members.size { is_in_branch(members, position, 0) }
 }

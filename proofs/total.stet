@@ -25,7 +25,6 @@ internal proof fn takers_get_the_whole(
   }
 
   prove every position in 1..members.size { is_split(members, rule, amounts, position) } by {
-    prove follows(members, splits, portions, position)
     parent = parent_of(members, position)
     amounts_chain(
       portions[parent],
@@ -84,9 +83,6 @@ proof fn amounts_chain(
   require portion.is_ratio(above.top() * split.pooled, above.bottom() * split.ways)
 
   claim amount * split.ways == amount_above * split.pooled
-
-  ratios_chain(above, amount_above, scale, split, portion)
-  prove amount * split.ways * portion.bottom() == amount_above * split.pooled * portion.bottom()
 }
 
 // By head, the whole passes down undivided, and each taker has an equal part of it.
@@ -105,7 +101,6 @@ proof fn heads_get_all(members: [Member], amounts: [Int]) {
     } else {
       portion_comes_from_parent(members, position)
       whole_passes_down(members, amounts, parent_of(members, position))
-      prove is_split(members, :by_head, amounts, position)
     }
   }
 
@@ -127,7 +122,6 @@ proof fn whole_passes_down(members: [Member], amounts: [Int], position: Int) {
   if position > 0 {
     portion_comes_from_parent(members, position)
     whole_passes_down(members, amounts, parent_of(members, position))
-    prove is_split(members, :by_head, amounts, position)
   }
 }
 
@@ -250,19 +244,6 @@ proof fn pool_balances(members: [Member], rule: Rule, amounts: [Int], pool: Int)
       portion_comes_from_parent(members, position)
       prove everyone[parent_of(members, position)] == parent_of(members, position)
     }
-
-    sum_bounds(
-      everyone,
-      i => if pays_into(members, rule, pool, i) { at(amounts, i) } else { 0 },
-      0,
-      0,
-    )
-    sum_bounds(
-      everyone,
-      i => if draws_from(members, rule, pool, i) { at(amounts, i) } else { 0 },
-      0,
-      0,
-    )
   }
 }
 
@@ -287,14 +268,12 @@ proof fn full_pool_balances(members: [Member], rule: Rule, amounts: [Int], pool:
     }
   } by {
     portion_comes_from_parent(members, position)
-    prove is_split(members, rule, amounts, position)
     if draws_from(members, rule, pool, position) {
       split_counts_pool(members, rule, pool, position)
     }
   }
 
   portion_goes_to_successor(members, payer)
-  prove every position in 0..members.size { everyone[position] == position }
   prove drawers > 0
   sum_of_equals(
     everyone,
@@ -343,12 +322,6 @@ proof fn split_counts_pool(members: [Member], rule: Rule, pool: Int, position: I
       range_list(0, end).count(i => pays_into(members, rule, pool, i))
         == if pool < end { 1 } else { 0 }
     }
-
-    count_same(
-      everyone,
-      i => draws_from(members, rule, pool, i),
-      i => gets_portion(members, i) and parent_of(members, i) == pool,
-    )
   }
 }
 
@@ -371,8 +344,6 @@ proof fn generation_is_even(members: [Member], amounts: [Int], a: Int, b: Int) {
     generation_is_even(members, amounts, parent_of(members, a), parent_of(members, b))
     prove range_list(0, members.size)[a] == a
     prove ways_for(members, :by_generation, a) > 0
-    prove is_split(members, :by_generation, amounts, a)
-      and is_split(members, :by_generation, amounts, b)
   }
 }
 
