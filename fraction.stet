@@ -2,17 +2,21 @@
 // outgrows an Int.
 import big { Nat }
 
-part proofs/fraction
+part proofs/fraction, proofs/lowest_terms
 
 // A fraction that's zero or more. It's kept in lowest terms, so `==` compares values.
 pub type Fraction { pub readonly numerator: Nat, pub readonly denominator: Nat }
   claim @denominator.value() > 0
+  claim are_coprime(@numerator.value(), @denominator.value())
 
 pub Fraction is Equal
 
 pub Fraction is Shown {
   // Writes a fraction as "2/9", and a whole number as "1".
   fn text(self) -> Text {
+    claim result
+      == if @bottom() == 1 { decimal(@top()) } else { decimal(@top()) + "/" + decimal(@bottom()) }
+
     if @denominator.to_u64() == 1 { "{@numerator}" } else { "{@numerator}/{@denominator}" }
   }
 }
@@ -53,6 +57,14 @@ pub fn Fraction.mul(self, other: Fraction) -> Fraction {
   // Canceling crosswise first is much faster than reducing the product, if either factor is small.
   left = reduced(@numerator, other.denominator)
   right = reduced(other.numerator, @denominator)
+  proof canceled_product_is_coprime(
+    left.top(),
+    right.bottom(),
+    right.top(),
+    left.bottom(),
+    gcd(@top(), other.bottom()),
+    gcd(other.top(), @bottom()),
+  )
   Fraction {
     numerator: left.numerator.mul(right.numerator),
     denominator: left.denominator.mul(right.denominator),
@@ -70,8 +82,11 @@ fn reduced(numerator: Nat, denominator: Nat) -> Fraction {
   proved require denominator.value() > 0
 
   claim result.is_ratio(numerator.value(), denominator.value())
+  claim result.top() * gcd(numerator.value(), denominator.value()) == numerator.value()
+  claim result.bottom() * gcd(numerator.value(), denominator.value()) == denominator.value()
 
   divisor = common_divisor(numerator, denominator)
+  proof quotients_are_coprime(numerator.value(), denominator.value())
   Fraction {
     numerator: divide(numerator, divisor).quotient,
     denominator: divide(denominator, divisor).quotient,
@@ -129,6 +144,20 @@ internal spec fn sum_bottom(fractions: [Fraction]) -> Int {
 
   last = fractions.last() else return 1
   sum_bottom(fractions[..fractions.size - 1]) * last.bottom()
+}
+
+// Whether a/b is in lowest terms. It doesn't mention `gcd`, so that it checks Euclid's algorithm
+// too.
+spec fn are_coprime(a: Int, b: Int) -> Bool {
+  opaque
+
+  claim if result { a >= 0 and b > 0 }
+
+  a >= 0 and b > 0 and every divisor in 2..=b { not divides_both(divisor, a, b) }
+}
+
+spec fn divides_both(divisor: Int, a: Int, b: Int) -> Bool {
+  divisor > 0 and a % divisor == 0 and b % divisor == 0
 }
 
 spec fn gcd(a: Int, b: Int) -> Int {

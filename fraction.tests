@@ -29,3 +29,30 @@ test "a fraction stays exact far beyond 64 bits" {
   expect total.add(rest) == Fraction.one()
   expect total.compare(Fraction.one()) == -1
 }
+
+// Each pair is a top and a bottom of up to 63 bits, so a product can have hundreds.
+type Factor = Int where it >= 1
+type Factors = List<(Factor, Factor)> where it.size <= 8
+
+fn product_of(factors: [(Factor, Factor)]) -> Fraction {
+  var product = Fraction.one()
+  for (top, bottom) in factors { product = product.mul(Fraction.of(top, bottom)) }
+  product
+}
+
+fn inverse_of(factors: [(Factor, Factor)]) -> Fraction {
+  product_of(factors.map(((top, bottom)) => (bottom, top)))
+}
+
+test "large fractions cancel to lowest terms" (a: Factors, b: Factors, common: Factors) {
+  // These make sure that the factor to cancel is well over 64 bits.
+  large = common + [(Int.max_value(), 2), (Int.max_value() - 1, 5), (1 << 62, 3)]
+  left = product_of(a).mul(product_of(large))
+  right = inverse_of(b).mul(inverse_of(large))
+  expect left.mul(right) == product_of(a).mul(inverse_of(b))
+  expect right.add(right) == right.mul(Fraction.of(2, 1))
+  expect (left == right) == (left.compare(right) == 0)
+  expect [left, right, left.mul(right), left.add(right), right.add(inverse_of(large))].all(
+    is_in_lowest_terms
+  )
+}

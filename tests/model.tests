@@ -5,7 +5,7 @@ import shares { Fraction, Rule, Share, Step, Tree }
 
 data Person { name: Text, can_receive: Bool, successors: List<Person> }
 
-// A fraction that's never reduced.
+// A fraction that's only reduced at the end, to compare it.
 data Amount { top: Nat, bottom: Nat }
 
 fn whole() -> Amount { Amount { top: Nat.from_u64(1), bottom: Nat.from_u64(1) } }
@@ -15,8 +15,18 @@ fn Amount.over(self, n: Size) -> Amount {
   Amount { ..self, bottom: @bottom.mul(Nat.from_u64(u64(n))) }
 }
 
+// Cancels by `Nat.gcd`, which the package doesn't use.
+fn Amount.in_lowest_terms(self) -> Amount {
+  divisor = @top.gcd(@bottom)
+  Amount {
+    top: @top.div_rem(divisor)?.quotient else panic("the bottom isn't zero"),
+    bottom: @bottom.div_rem(divisor)?.quotient else panic("the bottom isn't zero"),
+  }
+}
+
+// Whether the fraction is this amount, in lowest terms.
 fn Amount.equals(self, fraction: Fraction) -> Bool {
-  fraction.numerator.mul(@bottom) == @top.mul(fraction.denominator)
+  @in_lowest_terms() == Amount { top: fraction.numerator, bottom: fraction.denominator }
 }
 
 fn has_recipient(person: Person) -> Bool {
