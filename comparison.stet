@@ -34,6 +34,11 @@ pub fn compare(tree: Tree, fallback: Str? = none) -> Comparison fails NoRecipien
 }
 
 pub fn ComparedShare.under(self, rule: Rule) -> Fraction {
+  // The other claims in this file read a row through this function, and callers read its fields.
+  claim if rule is :by_branch { result == @by_branch }
+  claim if rule is :by_head { result == @by_head }
+  claim if rule is :by_generation { result == @by_generation }
+
   match rule {
     :by_branch => @by_branch
     :by_head => @by_head
@@ -43,11 +48,30 @@ pub fn ComparedShare.under(self, rule: Rule) -> Fraction {
 
 // Returns the rule that gives this recipient the most, or all of those that tie.
 pub fn ComparedShare.best_rules(self) -> List<Rule> {
+  claim every rule: Rule { result.has(rule) == @is_best(@under(rule)) }
+
+  // There's always one, and they're in the order of `Rule.all`, with none repeated.
+  claim result.size > 0
+  claim every index in 1..result.size { Int(result[index - 1]) < Int(result[index]) }
+
+  proof one_is_largest(@by_branch, @by_head, @by_generation)
   Rule.all.filter(rule => Rule.all.all(other => @under(rule).compare(@under(other)) >= 0))
 }
 
 // Whether two rules give every recipient the same share.
 pub fn Comparison.rules_agree(self, first: Rule, second: Rule) -> Bool {
+  // They disagree just when someone would gain or lose by the choice.
+  claim result == not any row in @rows {
+    row.under(first).exceeds(row.under(second)) or row.under(second).exceeds(row.under(first))
+  }
+
+  prove every row in @rows {
+    (row.under(first) == row.under(second))
+      == row.under(first).is_ratio(row.under(second).top(), row.under(second).bottom())
+  } by {
+    equal_values_are_equal_fractions(row.under(first), row.under(second))
+  }
+
   @rows.all(row => row.under(first) == row.under(second))
 }
 
@@ -69,6 +93,12 @@ fn cells_of(row: ComparedShare) -> List<Text> {
   }
 
   [name] + Rule.all.map(rule => "{row.under(rule)}") + [verdict]
+}
+
+// The claims are written in terms of these definitions, which are never compiled.
+
+spec fn ComparedShare.is_best(self, share: Fraction) -> Bool {
+  not (@by_branch.exceeds(share) or @by_head.exceeds(share) or @by_generation.exceeds(share))
 }
 
 spec fn Comparison.column(self, rule: Rule) -> [Share] {

@@ -124,6 +124,10 @@ pub spec fn Fraction.is_ratio(self, top: Int, bottom: Int) -> Bool {
   @top() * bottom == top * @bottom()
 }
 
+pub spec fn Fraction.exceeds(self, other: Fraction) -> Bool {
+  @top() * other.bottom() > other.top() * @bottom()
+}
+
 internal spec fn add_up_to_one(fractions: [Fraction]) -> Bool {
   sum_top(fractions) == sum_bottom(fractions)
 }

@@ -3,7 +3,7 @@
 pub module
 
 import unicode
-import ./fraction { add_up_to_one }
+import ./fraction { add_up_to_one, equal_values_are_equal_fractions, one_is_largest }
 import ./rule {
   Split, are_portions, are_splits, due_bottom, due_top, find_portions, find_splits, follows, is_due,
   portion_is_due, pooled_for, takers_get_the_whole, ways_for,

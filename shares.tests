@@ -157,3 +157,20 @@ test "two rules agree only if they do for everyone" {
   expect not cousins.rules_agree(:by_branch, :by_generation)
   expect not compare(family()).rules_agree(:by_branch, :by_generation)  // They do for Ben.
 }
+
+test "shares that differ only far beyond 64 bits don't tie" {
+  tiny = Fraction.of(1, Int.max_value())
+  half = Fraction.of(1, 2)
+  row = ComparedShare {
+    recipient: "Ben",
+    is_fallback: false,
+    by_branch: half,
+    by_head: Fraction.of(2, 4),
+    by_generation: half.add(tiny.mul(tiny)),
+  }
+
+  expect row.best_rules() == [:by_generation]
+  comparison = Comparison { rows: [row] }
+  expect comparison.rules_agree(:by_branch, :by_head)
+  expect not comparison.rules_agree(:by_branch, :by_generation)
+}

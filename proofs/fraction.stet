@@ -1,4 +1,5 @@
-// Lemmas that turn a sum of fractions into a sum of whole numbers, over a common denominator.
+// Lemmas that order fractions, and turn a sum of them into a sum of whole numbers over a common
+// denominator.
 part of fraction
 
 // The numerator that a fraction has over the denominator `scale`.
@@ -32,4 +33,10 @@ internal proof fn sum_in_units(fractions: [Fraction], scale: Int) {
     == fractions.sum(fraction => fraction.units(scale)) * sum_bottom(fractions)
 
   if fractions.size > 0 { sum_in_units(fractions[..fractions.size - 1], scale) }
+}
+
+internal proof fn one_is_largest(a: Fraction, b: Fraction, c: Fraction) {
+  claim not (b.exceeds(a) or c.exceeds(a))
+    or not (a.exceeds(b) or c.exceeds(b))
+    or not (a.exceeds(c) or b.exceeds(c))
 }

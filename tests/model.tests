@@ -1,7 +1,7 @@
 // Compares the package with a slow, plain model that's written from the spec's words. The model has
 // its own tree and its own arithmetic, and calls nothing of the package's.
 import big { Nat }
-import shares { Fraction, Rule, Share, Step, Tree }
+import shares { Comparison, Fraction, Rule, Share, Step, Tree }
 
 data Person { name: Text, can_receive: Bool, successors: List<Person> }
 
@@ -27,6 +27,15 @@ fn Amount.in_lowest_terms(self) -> Amount {
 // Whether the fraction is this amount, in lowest terms.
 fn Amount.equals(self, fraction: Fraction) -> Bool {
   @in_lowest_terms() == Amount { top: fraction.numerator, bottom: fraction.denominator }
+}
+
+fn Amount.is_less_than(self, other: Amount) -> Bool {
+  @top.mul(other.bottom).compare(other.top.mul(@bottom)) < 0
+}
+
+fn Amount.printed(self) -> Text {
+  Amount { top, bottom } = @in_lowest_terms()
+  "{top}/{bottom}".trim_suffix("/1")
 }
 
 fn has_recipient(person: Person) -> Bool {
@@ -106,9 +115,44 @@ fn expect_sound_path(root: Person, share: Share, path: [Step]) {
   expect amount.equals(share.fraction)
 }
 
+fn expect_true_comparison(root: Person, comparison: Comparison) {
+  due = Map.of(Rule.all, rule => (rule, Map.of_pairs(model_shares(root, rule))))
+  names = takers(root)
+  for first in Rule.all {
+    for second in Rule.all {
+      agree = names.all(name => due[first][name].printed() == due[second][name].printed())
+      expect comparison.rules_agree(first, second) == agree
+    }
+  }
+
+  printed = "{comparison}"
+  lines = printed.lines()
+  expect lines.size == names.size + 1
+  for index, row in comparison.rows {
+    name = row.recipient
+    var most = due[:by_branch][name]
+    for _, amounts in due {
+      if most.is_less_than(amounts[name]) { most = amounts[name] }
+    }
+
+    best = Rule.all.filter(rule => not due[rule][name].is_less_than(most))
+    expect row.best_rules() == best
+
+    columns = Rule.all.map(rule => due[rule][name].printed()).join(" ")
+    verdict = if best.size == 3 {
+      "any rule"
+    } else {
+      best.map(rule => rule.name.replace("_", " ")).join(" or ")
+    }
+
+    expect lines[index + 1].words().list().join(" ") == "{name} {columns} {verdict}"
+  }
+}
+
 fn expect_agreement(rows: [Row]) {
   tree = tree_of(rows)
   root = person_at(rows, 0)
+  if has_recipient(root) { expect_true_comparison(root, shares.compare(tree)) }
   for rule in Rule.all {
     expected = Map.of_pairs(model_shares(root, rule))
     if expected.is_empty() {
