@@ -3,7 +3,8 @@
 part of shares
 
 // One member on the way from the root to a recipient. Their `portion` is the previous step's, times
-// `pooled`, divided by `ways`. `pooled` is only ever more than 1 by generation.
+// `pooled`, divided by `ways`. Those are head counts, so they're never canceled against each other.
+// Both are 1 in the first step, and `pooled` is only ever more than 1 by generation.
 pub data Step { name: Text, pooled: Size, ways: Size, portion: Fraction }
 
 // Returns the steps from the root down to a recipient, whose share is the last step's portion. The
@@ -16,6 +17,15 @@ pub fn Distribution.path_of(self, name: Str) -> List<Step>? {
     }
   }
 
+  claim if not @tree.has(name) {
+    if @fallback == name and not anyone_can_receive(@tree.members) {
+      result is some([only]) and only.name == name and only.is_whole()
+    } else {
+      result is none
+    }
+  }
+
+  proof whole_reaches_root(@tree.members)
   if @tree.position_of(name) is some(position) {
     return if @standings[position] is :takes { @path_to(position) } else { none }
   }
@@ -37,8 +47,8 @@ fn Distribution.path_to(self, recipient: Size) -> List<Step> {
     portion: @portions[position],
   })
 
-  prove path[0].portion.is_ratio(1, 1) by {
-    if recipient > 0 { root_passes_down(@tree.members, recipient) }
+  proof line_passes_down(@tree.members, line, line.size - 1)
+  prove path[0].is_whole() by {
     prove follows(@tree.members, @splits, @portions, 0)
     prove @splits[0].pooled == 1 and @splits[0].ways == 1
   }
@@ -46,6 +56,10 @@ fn Distribution.path_to(self, recipient: Size) -> List<Step> {
   prove every index in 1..path.size { @is_next_step(path[index - 1], path[index]) } by {
     prove follows(@tree.members, @splits, @portions, line[index])
     prove parent_of(@tree.members, line[index]) == line[index - 1]
+    prove passes_down(@tree.members, line[index - 1]) and gets_portion(@tree.members, line[index])
+    prove @has_head_counts(path[index], line[index])
+    prove @tree.position_of(path[index].name) == line[index]
+    prove @tree.position_of(path[index - 1].name) == line[index - 1]
   }
 
   prove is_due(path[path.size - 1].portion, @tree.members, @rule, recipient) by {
@@ -102,12 +116,13 @@ fn Distribution.taker_above(self, position: Size) -> Text {
 }
 
 // A path starts at the root with the whole, and goes from parent to successor. Each step's
-// arithmetic is right, and the last step is the recipient's, with the share that they're due.
+// head counts and arithmetic are right, and the last step is the recipient's, with the share that
+// they're due.
 spec fn Distribution.is_path_to(self, path: [Step], recipient: Size) -> Bool {
   first = path.first() else return false
   last = path.last() else return false
   @tree.position_of(first.name) == 0
-    and first.portion.is_ratio(1, 1)
+    and first.is_whole()
     and (every index in 1..path.size { @is_next_step(path[index - 1], path[index]) })
     and @tree.position_of(last.name) == recipient
     and is_due(last.portion, @tree.members, @rule, recipient)
@@ -116,6 +131,29 @@ spec fn Distribution.is_path_to(self, path: [Step], recipient: Size) -> Bool {
 spec fn Distribution.is_next_step(self, above: Step, step: Step) -> Bool {
   @tree.position_of(step.name) is some(position)
     and @tree.members[position].parent == @tree.position_of(above.name)
+    and passes_down(@tree.members, parent_of(@tree.members, position))
+    and @has_head_counts(step, position)
     and step.ways > 0
     and step.portion.is_ratio(above.portion.top() * step.pooled, above.portion.bottom() * step.ways)
+}
+
+spec fn Step.is_whole(self) -> Bool { @pooled == 1 and @ways == 1 and @portion.is_ratio(1, 1) }
+
+// Whether the numbers in a step below the root are the ones that its reader would count in the
+// tree. It names the counts themselves, since `pooled_for` and `ways_for` could be rescaled without
+// changing any share.
+spec fn Distribution.has_head_counts(self, step: Step, position: Int) -> Bool {
+  opaque
+
+  members = @tree.members
+  generation = generation_of(members, position)
+  match @rule {
+    :by_branch => step.pooled == 1
+      and step.ways == count_reached_successors(members, parent_of(members, position), members.size)
+    :by_head => step.pooled == 1
+      and step.ways
+        == if passes_down(members, position) { 1 } else { count_takers(members, members.size) }
+    :by_generation => step.pooled == count_passing_in(members, generation - 1, members.size)
+      and step.ways == count_reached_in(members, generation, members.size)
+  }
 }

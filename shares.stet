@@ -5,14 +5,16 @@ pub module
 import unicode
 import ./fraction { add_up_to_one, equal_values_are_equal_fractions, one_is_largest }
 import ./rule {
-  Split, are_portions, are_splits, due_bottom, due_top, find_portions, find_splits, follows, is_due,
-  portion_is_due, pooled_for, takers_get_the_whole, ways_for,
+  Split, are_portions, are_splits, count_passing_in, count_reached_in, count_reached_successors,
+  count_takers, due_bottom, due_top, find_portions, find_splits, follows, is_due, portion_is_due,
+  pooled_for, takers_get_the_whole, ways_for,
 }
 import ./standing {
   ancestor_can_receive, anyone_can_receive, are_standings, branch_has_recipient, find_standings,
-  gets_portion, is_in_branch, passes_down, root_passes_down, takers, takes, whole_reaches_root,
+  gets_portion, is_in_branch, line_passes_down, passes_down, root_passes_down, takers, takes,
+  whole_reaches_root,
 }
-import ./tree { Member, generation_of, is_tree, parent_of }
+import ./tree { Member, generation_of, is_line_to, is_tree, parent_of }
 
 part comparison, paths, proofs/empty_branches
 

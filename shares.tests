@@ -83,6 +83,12 @@ expect steps_to("Flo", :by_branch) == ["Ada *1/1 = 1", "Eve *1/3 = 1/3", "Flo *1
 expect steps_to("Flo", :by_head) == ["Ada *1/1 = 1", "Eve *1/1 = 1", "Flo *1/4 = 1/4"]
 expect steps_to("Flo", :by_generation) == ["Ada *1/1 = 1", "Eve *1/3 = 1/3", "Flo *2/3 = 2/9"]
 
+test "a step's head counts aren't canceled against each other" {
+  tree = outline("Ada\n  Ben\n    Cy*\n  Dee\n    Eve*\n    Flo*\n    Gus*")
+  path = distribute(tree, :by_generation).path_of("Cy") else []
+  expect path.map(step => (step.pooled, step.ways)) == [(1, 1), (1, 2), (2, 4)]
+}
+
 test "someone who gets nothing has no path" {
   found = distribute(family(), each(Rule.all), fallback: "State")
   expect found.path_of(each("Ada", "Kit", "Ivy", "State", "Zed")) is none

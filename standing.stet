@@ -1,6 +1,6 @@
 // Decides who takes, who passes something down and who is left out. That's the same under every
 // rule, since the rules only differ in how much.
-import ./tree { Member, Tree, is_tree, parent_of }
+import ./tree { Member, Tree, is_line_to, is_tree, parent_of }
 
 part proofs/standing
 

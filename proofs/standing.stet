@@ -76,3 +76,17 @@ internal proof fn whole_reaches_root(members: [Member]) {
 
   prove every position in 0..members.size { is_in_branch(members, position, 0) }
 }
+
+// If anything reaches the member at `end` on a line of descent, all those before them pass it down.
+internal proof fn line_passes_down(members: [Member], line: [Size], end: Int) {
+  require is_tree(members), 0 <= end < line.size, is_line_to(members, line, line[line.size - 1])
+  require gets_portion(members, line[end])
+  decreases end
+
+  claim every index in 0..end { passes_down(members, line[index]) }
+
+  if end > 0 {
+    portion_comes_from_parent(members, line[end])
+    line_passes_down(members, line, end - 1)
+  }
+}

@@ -1,7 +1,7 @@
 // Compares the package with a slow, plain model that's written from the spec's words. The model has
 // its own tree and its own arithmetic, and calls nothing of the package's.
 import big { Nat }
-import shares { Comparison, Fraction, Rule, Share, Step, Tree }
+import shares { Comparison, Distribution, Fraction, Rule, Share, Step, Tree }
 
 data Person { name: Text, can_receive: Bool, successors: List<Person> }
 
@@ -77,6 +77,36 @@ fn model_shares(root: Person, rule: Rule) -> List<(Text, Amount)> {
   }
 }
 
+fn line_down_to(person: Person, name: Str) -> List<Person> {
+  if person.name == name { return [person] }
+  below = person.successors.flat_map(successor => line_down_to(successor, name))
+  if below.is_empty() { [] } else { [person] + below }
+}
+
+data ModelStep { name: Text, pooled: Size, ways: Size, amount: Amount }
+
+// Walks down to a taker, and counts heads at each step.
+fn model_path(root: Person, rule: Rule, taker: Str) -> List<ModelStep> {
+  line = line_down_to(root, taker)
+  var amount = whole()
+  var path: List<ModelStep> = [ModelStep { name: root.name, pooled: 1, ways: 1, amount }]
+  var generation: List<Person> = [root]
+  for index in 1..line.size {
+    gone = generation.filter(person => not person.can_receive)
+    generation = gone.flat_map(person => person.successors.filter(has_recipient))
+    (pooled, ways) = match rule {
+      :by_branch => (1, line[index - 1].successors.count(has_recipient))
+      :by_head => (1, if line[index].can_receive { takers(root).size } else { 1 })
+      :by_generation => (gone.size, generation.size)
+    }
+
+    amount = amount.times(pooled).over(ways)
+    path.push(ModelStep { name: line[index].name, pooled, ways, amount })
+  }
+
+  path
+}
+
 // A member is named for its position. The root comes first, and its `parent` isn't used.
 data Row { parent: Int, can_receive: Bool }
 
@@ -98,21 +128,35 @@ fn tree_of(rows: [Row]) -> Tree {
   tree
 }
 
-fn names_down_to(person: Person, name: Str) -> List<Text> {
-  if person.name == name { return [person.name] }
-  below = person.successors.flat_map(successor => names_down_to(successor, name))
-  if below.is_empty() { [] } else { [person.name] + below }
+fn expect_true_path(root: Person, rule: Rule, share: Share, path: [Step]) {
+  expected = model_path(root, rule, share.recipient)
+  expect path.map(step => (step.name, step.pooled, step.ways))
+    == expected.map(step => (step.name, step.pooled, step.ways))
+  for index, step in path { expect expected[index].amount.equals(step.portion) }
+  expect path.last()?.portion == share.fraction
 }
 
-fn expect_sound_path(root: Person, share: Share, path: [Step]) {
-  expect path.map(step => step.name) == names_down_to(root, share.recipient)
-  var amount = whole()
-  for step in path {
-    amount = amount.times(step.pooled).over(step.ways)
-    expect amount.equals(step.portion)
+// Looks up every member, the fallback and a stranger.
+fn expect_true_lookups(root: Person, member_count: Size, distribution: Distribution) {
+  for position in 0..member_count {
+    name = "{position}"
+    paid = distribution.shares.first_where(share => share.recipient == name)
+    expect distribution.share_of(name) == (paid?.fraction else Fraction.zero())
+    expect (distribution.path_of(name) is not none) == takers(root).has(name)
   }
 
-  expect amount.equals(share.fraction)
+  if has_recipient(root) {
+    expect distribution.share_of("State") == Fraction.zero()
+    expect distribution.path_of("State") is none
+  } else {
+    all = Fraction.one()
+    path: List<Step> = [Step { name: "State", pooled: 1, ways: 1, portion: all }]
+    expect distribution.shares == [Share { recipient: "State", fraction: all, is_fallback: true }]
+    expect distribution.share_of("State") == all
+    expect distribution.path_of("State") == path
+  }
+
+  expect distribution.share_of("Zed") is none and distribution.path_of("Zed") is none
 }
 
 fn expect_true_comparison(root: Person, comparison: Comparison) {
@@ -154,6 +198,7 @@ fn expect_agreement(rows: [Row]) {
   root = person_at(rows, 0)
   if has_recipient(root) { expect_true_comparison(root, shares.compare(tree)) }
   for rule in Rule.all {
+    expect_true_lookups(root, rows.size, shares.distribute(tree, rule, fallback: "State"))
     expected = Map.of_pairs(model_shares(root, rule))
     if expected.is_empty() {
       expect shares.distribute(tree, rule) fails :no_fallback
@@ -170,7 +215,7 @@ fn expect_agreement(rows: [Row]) {
     compared = shares.compare(tree).rows.map(row => (row.recipient, row.under(rule)))
     expect compared == found.map(share => (share.recipient, share.fraction))
     for share in found {
-      expect_sound_path(root, share, distribution.path_of(share.recipient) else [])
+      expect_true_path(root, rule, share, distribution.path_of(share.recipient) else [])
       amount = expected[share.recipient]
       expect amount.equals(share.fraction)
     }
