@@ -137,6 +137,14 @@ test "the fallback is told whether they were needed" {
     == "State receives the whole as the fallback, because nobody in the tree can receive."
 }
 
+test "a fallback who is in the tree has a member's explanation and path" {
+  name = each("Ada", "Ben", "Kit", "Hal")
+  rule = each(Rule.all)
+  found = distribute(family(), rule, fallback: name)
+  expect found.explain(name) == distribute(family(), rule).explain(name)
+  expect found.path_of(name) == distribute(family(), rule).path_of(name)
+}
+
 test "a comparison is printed as a table" {
   expect "{compare(family())}" == """
     recipient  by branch  by head  by generation  best off

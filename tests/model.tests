@@ -107,6 +107,46 @@ fn model_path(root: Person, rule: Rule, taker: Str) -> List<ModelStep> {
   path
 }
 
+fn model_explanation(root: Person, rule: Rule, name: Str) -> Text {
+  line = line_down_to(root, name)
+  if line.first_where(person => person.can_receive) is some(taker) {
+    if taker.name == name { return model_derivation(root, rule, name) }
+    return "{name} receives nothing, because {taker.name} takes their branch."
+  }
+
+  if has_recipient(line[line.size - 1]) {
+    "{name} can't receive, so their portion passes down."
+  } else {
+    "{name} receives nothing, because nobody in their branch can receive."
+  }
+}
+
+fn model_derivation(root: Person, rule: Rule, taker: Str) -> Text {
+  due = Map.of_pairs(model_shares(root, rule))
+  path = model_path(root, rule, taker)
+  var lines: List<Text> = ["{taker} receives {due[taker].printed()} {title_of(rule)}."]
+  for index, step in path {
+    start = if step.name == taker { "  {taker} takes" } else { "  {step.name} passes down" }
+    if index == 0 {
+      lines.push("{start} the whole.")
+      continue
+    }
+
+    above = path[index - 1].amount.printed()
+    source = match (step.pooled, step.ways) {
+      (1, 1) => "undivided"
+      (1, ways) => "from {above} split {ways} ways"
+      (pooled, ways) => "from {pooled} pooled portions of {above} split {ways} ways"
+    }
+
+    lines.push("{start} {step.amount.printed()}, {source}.")
+  }
+
+  lines.join("\n")
+}
+
+fn title_of(rule: Rule) -> Text { rule.name.replace("_", " ") }
+
 // A member is named for its position. The root comes first, and its `parent` isn't used.
 data Row { parent: Int, can_receive: Bool }
 
@@ -137,26 +177,32 @@ fn expect_true_path(root: Person, rule: Rule, share: Share, path: [Step]) {
 }
 
 // Looks up every member, the fallback and a stranger.
-fn expect_true_lookups(root: Person, member_count: Size, distribution: Distribution) {
+fn expect_true_lookups(root: Person, rule: Rule, member_count: Size, distribution: Distribution) {
   for position in 0..member_count {
     name = "{position}"
     paid = distribution.shares.first_where(share => share.recipient == name)
     expect distribution.share_of(name) == (paid?.fraction else Fraction.zero())
     expect (distribution.path_of(name) is not none) == takers(root).has(name)
+    expect distribution.explain(name) == model_explanation(root, rule, name)
   }
 
   if has_recipient(root) {
     expect distribution.share_of("State") == Fraction.zero()
     expect distribution.path_of("State") is none
+    expect distribution.explain("State")
+      == "State receives nothing as the fallback, because someone in the tree can receive."
   } else {
     all = Fraction.one()
     path: List<Step> = [Step { name: "State", pooled: 1, ways: 1, portion: all }]
     expect distribution.shares == [Share { recipient: "State", fraction: all, is_fallback: true }]
     expect distribution.share_of("State") == all
     expect distribution.path_of("State") == path
+    expect distribution.explain("State")
+      == "State receives the whole as the fallback, because nobody in the tree can receive."
   }
 
   expect distribution.share_of("Zed") is none and distribution.path_of("Zed") is none
+  expect distribution.explain("Zed") is none
 }
 
 fn expect_true_comparison(root: Person, comparison: Comparison) {
@@ -183,11 +229,7 @@ fn expect_true_comparison(root: Person, comparison: Comparison) {
     expect row.best_rules() == best
 
     columns = Rule.all.map(rule => due[rule][name].printed()).join(" ")
-    verdict = if best.size == 3 {
-      "any rule"
-    } else {
-      best.map(rule => rule.name.replace("_", " ")).join(" or ")
-    }
+    verdict = if best.size == 3 { "any rule" } else { best.map(title_of).join(" or ") }
 
     expect lines[index + 1].words().list().join(" ") == "{name} {columns} {verdict}"
   }
@@ -198,7 +240,7 @@ fn expect_agreement(rows: [Row]) {
   root = person_at(rows, 0)
   if has_recipient(root) { expect_true_comparison(root, shares.compare(tree)) }
   for rule in Rule.all {
-    expect_true_lookups(root, rows.size, shares.distribute(tree, rule, fallback: "State"))
+    expect_true_lookups(root, rule, rows.size, shares.distribute(tree, rule, fallback: "State"))
     expected = Map.of_pairs(model_shares(root, rule))
     if expected.is_empty() {
       expect shares.distribute(tree, rule) fails :no_fallback
