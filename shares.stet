@@ -16,7 +16,7 @@ import ./standing {
 }
 import ./tree { Member, generation_of, is_line_to, is_tree, parent_of }
 
-part comparison, paths, proofs/empty_branches
+part comparison, explanations, paths, proofs/empty_branches
 
 pub type Fraction = fraction.Fraction
 pub type Rule = rule.Rule
