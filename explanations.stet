@@ -4,6 +4,32 @@ part of shares
 // Says in English what a member or the fallback receives, and why. A taker's text has a further
 // line for each step of their path. Returns none for any other name.
 pub fn Distribution.explain(self, name: Str) -> Text? {
+  claim never panics except ["deep recursion"]  // `big` recurses to print a very long number.
+  claim (result is not none) == (@tree.has(name) or @fallback == name)
+  claim if result is some(text) and @tree.position_of(name) is some(position) {
+    if ancestor_can_receive(@tree.members, position) {
+      any head, ancestor in @tree.members {
+        takes_above(@tree.members, head, position)
+          and text == name + " receives nothing, because " + ancestor.name + " takes their branch."
+      }
+    } else if @tree.members[position].can_receive {
+      @path_of(name) is some(path) and is_derivation(text, path, @rule)
+    } else if branch_has_recipient(@tree.members, position) {
+      text == name + " can't receive, so their portion passes down."
+    } else {
+      text == name + " receives nothing, because nobody in their branch can receive."
+    }
+  }
+
+  claim if result is some(text) and not @tree.has(name) {
+    if anyone_can_receive(@tree.members) {
+      text == name + " receives nothing as the fallback, because someone in the tree can receive."
+    } else {
+      text == name + " receives the whole as the fallback, because nobody in the tree can receive."
+    }
+  }
+
+  proof whole_reaches_root(@tree.members)
   position = @tree.position_of(name) else {
     if @fallback != name { return none }
     return if @standings[0].is_reached() {
@@ -25,9 +51,14 @@ pub fn Distribution.explain(self, name: Str) -> Text? {
 fn Distribution.derivation(self, taker: Size) -> Text {
   proved require taker < @tree.members.size, takes(@tree.members, taker)
 
+  claim is_derivation(result, @path_to(taker), @rule)
+
   path = @path_to(taker)
-  var text = "{@tree.members[taker].name} receives {@portions[taker]} {@rule.title}."
+  last = path[path.size - 1]
+  var text = "{last.name} receives {last.portion} {@rule.title}."
   for index, step in path {
+    invariant text == headline(last, @rule) + step_lines(path, index)
+
     verb = if index == path.size - 1 { "takes" } else { "passes down" }
     amount = if index == 0 { "the whole" } else { working(path[index - 1], step) }
     text.add("\n  {step.name} {verb} {amount}.")
@@ -37,12 +68,57 @@ fn Distribution.derivation(self, taker: Size) -> Text {
 }
 
 fn working(above: Step, step: Step) -> Text {
+  claim result == step.portion.written() + source_of(above, step)
+
   if step.pooled == 1 and step.ways == 1 { return "{step.portion}, undivided" }
   pool = if step.pooled == 1 { "" } else { "{step.pooled} pooled portions of " }
   "{step.portion}, from {pool}{above.portion} split {step.ways} ways"
 }
 
 fn Distribution.taker_above(self, position: Size) -> Text {
-  taker = @tree.line_to(position).first_where(above => @standings[above] is :takes)
+  proved require position < @tree.members.size, ancestor_can_receive(@tree.members, position)
+
+  claim never panics
+  claim any head, ancestor in @tree.members {
+    takes_above(@tree.members, head, position) and result == ancestor.name
+  }
+
+  line = @tree.line_to(position)
+  proof line_has_taker(@tree.members, line, line.size - 1)
+  proof line_is_ancestry(@tree.members, line, line.size - 1)
+  taker = line.first_where(above => @standings[above] is :takes)
   @tree.members[taker else panic("an ancestor took")].name
+}
+
+// The claims are written in terms of these definitions, which are never compiled.
+
+// A derivation gives the share that a path ends with, and then has a line for each of its steps.
+spec fn is_derivation(text: [u8], path: [Step], rule: Rule) -> Bool {
+  path.last() is some(last) and text == headline(last, rule) + step_lines(path, path.size)
+}
+
+spec fn headline(last: Step, rule: Rule) -> [u8] {
+  last.name + " receives " + last.portion.written() + " " + rule.title + "."
+}
+
+spec fn step_lines(path: [Step], end: Int) -> [u8] {
+  decreases end
+
+  if end <= 0 { [] } else { step_lines(path, end - 1) + step_line(path, end - 1) }
+}
+
+spec fn step_line(path: [Step], index: Int) -> [u8] {
+  step = path.get(index) else return []
+  start = "\n  " + step.name + if index + 1 < path.size { " passes down " } else { " takes " }
+  above = path.get(index - 1) else return start + "the whole."
+  start + step.portion.written() + source_of(above, step) + "."
+}
+
+spec fn source_of(above: Step, step: Step) -> [u8] {
+  split = above.portion.written() + " split " + decimal(step.ways) + " ways"
+  if step.pooled != 1 {
+    return ", from " + decimal(step.pooled) + " pooled portions of " + split
+  }
+
+  if step.ways != 1 { ", from " + split } else { ", undivided" }
 }

@@ -14,8 +14,7 @@ pub Fraction is Equal
 pub Fraction is Shown {
   // Writes a fraction as "2/9", and a whole number as "1".
   fn text(self) -> Text {
-    claim result
-      == if @bottom() == 1 { decimal(@top()) } else { decimal(@top()) + "/" + decimal(@bottom()) }
+    claim result == @written()
 
     if @denominator.to_u64() == 1 { "{@numerator}" } else { "{@numerator}/{@denominator}" }
   }
@@ -126,6 +125,12 @@ pub spec fn Fraction.is_ratio(self, top: Int, bottom: Int) -> Bool {
 
 pub spec fn Fraction.exceeds(self, other: Fraction) -> Bool {
   @top() * other.bottom() > other.top() * @bottom()
+}
+
+pub spec fn Fraction.written(self) -> [u8] {
+  opaque
+
+  if @bottom() == 1 { decimal(@top()) } else { decimal(@top()) + "/" + decimal(@bottom()) }
 }
 
 internal spec fn add_up_to_one(fractions: [Fraction]) -> Bool {

@@ -11,8 +11,8 @@ import ./rule {
 }
 import ./standing {
   ancestor_can_receive, anyone_can_receive, are_standings, branch_has_recipient, find_standings,
-  gets_portion, is_in_branch, line_passes_down, passes_down, root_passes_down, takers, takes,
-  whole_reaches_root,
+  gets_portion, is_in_branch, line_has_taker, line_is_ancestry, line_passes_down, passes_down,
+  root_passes_down, takers, takes, takes_above, whole_reaches_root,
 }
 import ./tree { Member, generation_of, is_line_to, is_tree, parent_of }
 

@@ -11,7 +11,11 @@ pub type Standing =
   | ancestor_took  // An ancestor takes, so it doesn't matter whether they could.
 
 // Whether any of the whole reaches a member, either to keep or to pass down.
-internal fn Standing.is_reached(self) -> Bool { self is :takes | :passes_down }
+internal fn Standing.is_reached(self) -> Bool {
+  claim result == (self is not :no_recipient | :ancestor_took)
+
+  self is :takes | :passes_down
+}
 
 // Returns each member's standing, by position.
 internal fn find_standings(tree: Tree) -> List<Standing> {
@@ -104,6 +108,10 @@ internal spec fn passes_down(members: [Member], position: Int) -> Bool {
 
 internal spec fn gets_portion(members: [Member], position: Int) -> Bool {
   takes(members, position) or passes_down(members, position)
+}
+
+internal spec fn takes_above(members: [Member], head: Int, position: Int) -> Bool {
+  takes(members, head) and head != position and is_in_branch(members, position, head)
 }
 
 // The positions before `end` of the members who take.
