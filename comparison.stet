@@ -13,6 +13,7 @@ pub data ComparedShare {
 }
 
 pub fn compare(tree: Tree, fallback: Str? = none) -> Comparison fails NoRecipient {
+  claim never panics except ["deep recursion"]
   claim succeeds
     == (anyone_can_receive(tree.members) or fallback is some(name) and not tree.has(name))
   claim if succeeds {

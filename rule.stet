@@ -27,10 +27,12 @@ internal data Split { pooled: Size, ways: Size } where ways > 0
 internal fn find_splits(tree: Tree, standings: [Standing], rule: Rule) -> List<Split> {
   proved require are_standings(tree.members, standings)
 
+  claim never panics
   claim are_splits(tree.members, rule, result)
 
   census = take_census(tree, standings)
   List.filled_by(tree.members.size, position => {
+    proof someone_shares_the_split(tree.members, rule, position)
     census.split_for(tree.members[position], standings[position], rule)
   })
 }
@@ -39,6 +41,7 @@ internal fn find_splits(tree: Tree, standings: [Standing], rule: Rule) -> List<S
 internal fn find_portions(tree: Tree, splits: [Split]) -> List<Fraction> {
   proved require splits.size == tree.members.size
 
+  claim never panics except ["deep recursion"]
   claim are_portions(tree.members, splits, result)
 
   var portions = List<Fraction>()
@@ -68,6 +71,7 @@ type Census {
 fn take_census(tree: Tree, standings: [Standing]) -> Census {
   proved require are_standings(tree.members, standings)
 
+  claim never panics
   claim result.counts(tree.members, tree.members.size)
 
   zeros = List.filled(tree.members.size, Size(0))

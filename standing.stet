@@ -19,6 +19,7 @@ internal fn Standing.is_reached(self) -> Bool {
 
 // Returns each member's standing, by position.
 internal fn find_standings(tree: Tree) -> List<Standing> {
+  claim never panics
   claim are_standings(tree.members, result)
 
   has_recipient = find_branches_with_recipients(tree)

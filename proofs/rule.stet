@@ -43,6 +43,15 @@ proof fn pool_is_not_empty(members: [Member], rule: Rule, position: Int) {
   prove range_list(0, members.size)[parent] == parent
 }
 
+// Nothing is ever split zero ways, since a member is among those whom their own split counts.
+proof fn someone_shares_the_split(members: [Member], rule: Rule, position: Int) {
+  require 0 <= position < members.size
+
+  claim ways_for(members, rule, position) > 0
+
+  prove range_list(0, members.size)[position] == position
+}
+
 proof fn ratios_chain(above: Fraction, top: Int, bottom: Int, split: Split, portion: Fraction) {
   require above.is_ratio(top, bottom)
   require portion.is_ratio(above.top() * split.pooled, above.bottom() * split.ways)
