@@ -7,7 +7,7 @@ import ./standing {
 }
 import ./tree { Member, Tree, generation_of, is_tree, parent_of }
 
-part proofs/rule, proofs/total
+part proofs/fairness, proofs/rule, proofs/total
 
 // - By branch, or per stirpes, a portion that can't be taken is split equally among the branches
 //   below it.

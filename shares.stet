@@ -3,11 +3,14 @@
 pub module
 
 import unicode
-import ./fraction { add_up_to_one, equal_values_are_equal_fractions, one_is_largest }
+import ./fraction {
+  add_up_to_one, equal_values_are_equal_fractions, one_is_largest, sum_bottom, units_keep_order,
+}
 import ./rule {
-  Split, are_portions, are_splits, count_passing_in, count_reached_in, count_reached_successors,
-  count_takers, due_bottom, due_top, find_portions, find_splits, follows, is_due, portion_is_due,
-  pooled_for, takers_get_the_whole, ways_for,
+  Split, amounts_of, are_amounts, are_portions, are_splits, at, count_passing_in, count_reached_in,
+  count_reached_successors, count_takers, due_bottom, due_top, find_portions, find_splits, follows,
+  generation_is_even, heads_are_even, is_due, later_gets_no_more, portion_is_due, pooled_for,
+  portions_are_amounts, takers_get_the_whole, ways_for,
 }
 import ./standing {
   ancestor_can_receive, anyone_can_receive, are_standings, branch_has_recipient, find_standings,
@@ -16,7 +19,7 @@ import ./standing {
 }
 import ./tree { Member, generation_of, is_line_to, is_tree, parent_of }
 
-part comparison, explanations, paths, proofs/empty_branches
+part comparison, explanations, fairness, paths, proofs/amounts, proofs/empty_branches
 
 pub type Fraction = fraction.Fraction
 pub type Rule = rule.Rule
@@ -43,6 +46,7 @@ pub type Distribution {
   claim are_standings(@tree.members, @standings)
   claim are_splits(@tree.members, @rule, @splits)
   claim are_portions(@tree.members, @splits, @portions)
+  claim are_due(@shares, @tree.members, @rule, @fallback)
 
 // Nobody in the tree can receive, and no fallback can take their place.
 pub type NoRecipient = no_fallback | fallback_cannot_receive(Text)

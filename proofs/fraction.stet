@@ -40,3 +40,12 @@ internal proof fn one_is_largest(a: Fraction, b: Fraction, c: Fraction) {
     or not (a.exceeds(b) or c.exceeds(b))
     or not (a.exceeds(c) or b.exceeds(c))
 }
+
+internal proof fn units_keep_order(a: Fraction, b: Fraction, first: Int, second: Int, scale: Int) {
+  require a.is_ratio(first, scale), b.is_ratio(second, scale), scale > 0
+
+  claim if first == second { a == b }
+  claim if first >= second { not b.exceeds(a) }
+
+  equal_values_are_equal_fractions(a, b)
+}

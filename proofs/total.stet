@@ -19,7 +19,60 @@ internal proof fn takers_get_the_whole(
   claim add_up_to_one(shares)
 
   scale = sum_bottom(portions)
-  amounts = portions.map(portion => portion.units(scale))
+  amounts = amounts_of(portions)
+  portions_are_amounts(members, rule, splits, portions)
+  if rule is :by_head {
+    heads_get_all(members, amounts)
+  } else {
+    pools_pay_all(members, rule, amounts)
+  }
+
+  filter_sum(range_list(0, members.size), i => takes(members, i), i => at(amounts, i))
+  sums_match(
+    shares,
+    takers(members, members.size),
+    share => share.units(scale),
+    i => at(amounts, i),
+  )
+  sum_in_units(shares, scale)
+}
+
+internal spec fn amounts_of(portions: [Fraction]) -> [Int] {
+  portions.map(portion => portion.units(sum_bottom(portions)))
+}
+
+internal spec fn at(amounts: [Int], position: Int) -> Int { amounts.get(position) else 0 }
+
+spec fn is_split(members: [Member], rule: Rule, amounts: [Int], position: Int) -> Bool {
+  at(amounts, position) * ways_for(members, rule, position)
+    == at(amounts, parent_of(members, position)) * pooled_for(members, rule, position)
+}
+
+internal spec fn are_amounts(members: [Member], rule: Rule, amounts: [Int]) -> Bool {
+  is_tree(members)
+    and gets_portion(members, 0)
+    and every position in 1..members.size { is_split(members, rule, amounts, position) }
+}
+
+spec fn taken(members: [Member], amounts: [Int]) -> Int {
+  range_list(0, members.size).sum(i => if takes(members, i) { at(amounts, i) } else { 0 })
+}
+
+internal proof fn portions_are_amounts(
+  members: [Member],
+  rule: Rule,
+  splits: [Split],
+  portions: [Fraction],
+) {
+  require is_tree(members), gets_portion(members, 0)
+  require are_splits(members, rule, splits), are_portions(members, splits, portions)
+
+  spec scale = sum_bottom(portions)
+  spec amounts = amounts_of(portions)
+
+  claim are_amounts(members, rule, amounts) and amounts[0] == scale
+  claim every position, portion in portions { portion.is_ratio(amounts[position], scale) }
+
   prove every position, portion in portions { portion.is_ratio(amounts[position], scale) } by {
     bottom_is_common(portions, position)
   }
@@ -38,37 +91,6 @@ internal proof fn takers_get_the_whole(
 
   prove follows(members, splits, portions, 0)
   prove amounts[0] == scale
-  if rule is :by_head {
-    heads_get_all(members, amounts)
-  } else {
-    pools_pay_all(members, rule, amounts)
-  }
-
-  filter_sum(range_list(0, members.size), i => takes(members, i), i => at(amounts, i))
-  sums_match(
-    shares,
-    takers(members, members.size),
-    share => share.units(scale),
-    i => at(amounts, i),
-  )
-  sum_in_units(shares, scale)
-}
-
-spec fn at(amounts: [Int], position: Int) -> Int { amounts.get(position) else 0 }
-
-spec fn is_split(members: [Member], rule: Rule, amounts: [Int], position: Int) -> Bool {
-  at(amounts, position) * ways_for(members, rule, position)
-    == at(amounts, parent_of(members, position)) * pooled_for(members, rule, position)
-}
-
-spec fn are_amounts(members: [Member], rule: Rule, amounts: [Int]) -> Bool {
-  is_tree(members)
-    and gets_portion(members, 0)
-    and every position in 1..members.size { is_split(members, rule, amounts, position) }
-}
-
-spec fn taken(members: [Member], amounts: [Int]) -> Int {
-  range_list(0, members.size).sum(i => if takes(members, i) { at(amounts, i) } else { 0 })
 }
 
 proof fn amounts_chain(
@@ -326,7 +348,7 @@ proof fn split_counts_pool(members: [Member], rule: Rule, pool: Int, position: I
 }
 
 // By generation, the same amount reaches everyone in a generation whom anything reaches.
-proof fn generation_is_even(members: [Member], amounts: [Int], a: Int, b: Int) {
+internal proof fn generation_is_even(members: [Member], amounts: [Int], a: Int, b: Int) {
   require are_amounts(members, :by_generation, amounts),
     0 <= a < members.size,
     0 <= b < members.size

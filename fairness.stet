@@ -1,0 +1,60 @@
+// What makes each rule fair. These claims only compare the shares that a distribution lists, and
+// don't mention the formulas in rule.stet, so they'd catch a mistake that's in both code and
+// formula.
+part of shares
+
+// By head, all takers get the same.
+pub proof fn by_head_is_fair(distribution: Distribution, a: Share, b: Share) {
+  require distribution.rule is :by_head, distribution.shares.has(a), distribution.shares.has(b)
+
+  claim a.fraction == b.fraction
+
+  if anyone_can_receive(distribution.tree.members) {
+    distribution.share_is_amount(a)
+    distribution.share_is_amount(b)
+    distribution.shares_compare_as_amounts(a, b)
+    heads_are_even(
+      distribution.tree.members,
+      distribution.amounts(),
+      distribution.recipient_of(a),
+      distribution.recipient_of(b),
+    )
+  }
+}
+
+// By generation, the takers of one generation get the same, and never less than those of a later
+// one.
+pub proof fn by_generation_is_fair(distribution: Distribution, a: Share, b: Share) {
+  require distribution.rule is :by_generation
+  require distribution.shares.has(a), distribution.shares.has(b)
+
+  claim if distribution.generation_for(a) == distribution.generation_for(b) {
+    a.fraction == b.fraction
+  }
+
+  claim if distribution.generation_for(a) < distribution.generation_for(b) {
+    not b.fraction.exceeds(a.fraction)
+  }
+
+  members = distribution.tree.members
+  if anyone_can_receive(members) {
+    first = distribution.recipient_of(a)
+    second = distribution.recipient_of(b)
+    distribution.share_is_amount(a)
+    distribution.share_is_amount(b)
+    distribution.shares_compare_as_amounts(a, b)
+    generation_is_even(members, distribution.amounts(), first, second)
+    later_gets_no_more(members, distribution.amounts(), first, second)
+  }
+}
+
+// The claims are written in terms of these definitions, which are never compiled.
+
+// The position of a share's recipient in the tree, or -1 for the fallback.
+spec fn Distribution.recipient_of(self, share: Share) -> Int {
+  if @tree.position_of(share.recipient) is some(position) { position } else { -1 }
+}
+
+spec fn Distribution.generation_for(self, share: Share) -> Int {
+  generation_of(@tree.members, @recipient_of(share))
+}

@@ -1,0 +1,100 @@
+// Proves the claims of fairness.stet for whole amounts, like those in total.stet.
+part of rule
+
+internal proof fn heads_are_even(members: [Member], amounts: [Int], a: Int, b: Int) {
+  require are_amounts(members, :by_head, amounts), 0 <= a < members.size, 0 <= b < members.size
+  require takes(members, a), takes(members, b)
+
+  claim at(amounts, a) == at(amounts, b)
+
+  prove every position in 1..members.size {
+    if takes(members, position) {
+      passes_down(members, 0) and at(amounts, parent_of(members, position)) == at(amounts, 0)
+    }
+  } by {
+    root_passes_down(members, position)
+    portion_comes_from_parent(members, position)
+    whole_passes_down(members, amounts, parent_of(members, position))
+  }
+
+  someone_shares_the_split(members, :by_head, a)
+}
+
+internal proof fn later_gets_no_more(members: [Member], amounts: [Int], earlier: Int, later: Int) {
+  require are_amounts(members, :by_generation, amounts), every amount in amounts { amount >= 0 }
+  require 0 <= earlier < members.size, gets_portion(members, earlier)
+  require 0 <= later < members.size, gets_portion(members, later)
+  decreases later
+
+  claim if generation_of(members, earlier) <= generation_of(members, later) {
+    at(amounts, earlier) >= at(amounts, later)
+  }
+
+  generation_is_even(members, amounts, earlier, later)
+  if generation_of(members, earlier) < generation_of(members, later) {
+    parent = parent_of(members, later)
+    portion_comes_from_parent(members, later)
+    later_gets_no_more(members, amounts, earlier, parent)
+    pool_is_split_no_fewer_ways(members, generation_of(members, parent))
+    someone_shares_the_split(members, :by_generation, later)
+    prove is_split(members, :by_generation, amounts, later)
+    prove at(amounts, later) <= at(amounts, parent)
+  }
+}
+
+// Everyone who passes a portion into a pool has at least one successor who draws from it.
+proof fn pool_is_split_no_fewer_ways(members: [Member], generation: Int) {
+  require is_tree(members), generation >= 0
+
+  claim count_passing_in(members, generation, members.size)
+    <= count_reached_in(members, generation + 1, members.size)
+
+  prove every head in 0..members.size {
+    if passes_down(members, head) {
+      any position in 0..members.size {
+        parent_of(members, position) == head and gets_portion(members, position)
+      }
+    }
+  } by {
+    portion_goes_to_successor(members, head)
+  }
+
+  count_of_image(
+    members.size,
+    i => gets_portion(members, i) and generation_of(members, i) == generation + 1,
+    i => parent_of(members, i),
+    range_list(0, members.size)
+      .filter(i => passes_down(members, i) and generation_of(members, i) == generation),
+  )
+}
+
+// If a function takes the items that pass a test to all of some different targets, there are at
+// least as many of those items as targets.
+proof fn count_of_image(
+  end: Int,
+  is_in: fn(Int) -> Bool,
+  target_of: fn(Int) -> Int,
+  targets: [Int],
+) {
+  require every a in 0..targets.size {
+    every b in a + 1..targets.size { targets[a] < targets[b] }
+  }
+
+  require every target in targets {
+    any i in 0..end { is_in(i) and target_of(i) == target }
+  }
+
+  decreases end
+
+  claim targets.size <= range_list(0, end).count(is_in)
+
+  if end > 0 {
+    rest = if is_in(end - 1) and targets.find(target_of(end - 1)) is some(index) {
+      targets.without(index)
+    } else {
+      targets
+    }
+
+    count_of_image(end - 1, is_in, target_of, rest)
+  }
+}
