@@ -3,6 +3,28 @@
 // formula.
 part of shares
 
+// By branch, the branches with a taker under one parent get the same in total. `a` and `b` are the
+// positions of their heads.
+pub proof fn by_branch_is_fair(distribution: Distribution, a: Int, b: Int) {
+  require distribution.rule is :by_branch
+  require 0 < a < distribution.tree.members.size, 0 < b < distribution.tree.members.size
+  require distribution.tree.members[a].parent == distribution.tree.members[b].parent
+  require distribution.paid_in_branch(a).size > 0, distribution.paid_in_branch(b).size > 0
+
+  claim have_equal_sums(distribution.paid_in_branch(a), distribution.paid_in_branch(b))
+
+  members = distribution.tree.members
+  distribution.branch_is_paid_its_amount(a)
+  distribution.branch_is_paid_its_amount(b)
+  siblings_are_even(members, distribution.amounts(), a, b)
+  same_units_same_sum(
+    distribution.paid_in_branch(a),
+    distribution.paid_in_branch(b),
+    at(distribution.amounts(), a),
+    distribution.scale(),
+  )
+}
+
 // By head, all takers get the same.
 pub proof fn by_head_is_fair(distribution: Distribution, a: Share, b: Share) {
   require distribution.rule is :by_head, distribution.shares.has(a), distribution.shares.has(b)
@@ -57,4 +79,10 @@ spec fn Distribution.recipient_of(self, share: Share) -> Int {
 
 spec fn Distribution.generation_for(self, share: Share) -> Int {
   generation_of(@tree.members, @recipient_of(share))
+}
+
+spec fn Distribution.paid_in_branch(self, head: Int) -> [Fraction] {
+  @shares
+    .filter(share => is_in_branch(@tree.members, @recipient_of(share), head))
+    .map(share => share.fraction)
 }

@@ -137,6 +137,10 @@ internal spec fn add_up_to_one(fractions: [Fraction]) -> Bool {
   sum_top(fractions) == sum_bottom(fractions)
 }
 
+internal spec fn have_equal_sums(left: [Fraction], right: [Fraction]) -> Bool {
+  sum_top(left) * sum_bottom(right) == sum_top(right) * sum_bottom(left)
+}
+
 // The sum as it's taught at school, a/b + c/d = (ad + cb)/bd, with nothing canceled.
 internal spec fn sum_top(fractions: [Fraction]) -> Int {
   decreases fractions.size

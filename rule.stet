@@ -2,7 +2,7 @@
 // their parent into their own.
 import ./fraction { Fraction, add_up_to_one, bottom_is_common, sum_bottom, sum_in_units }
 import ./standing {
-  Standing, are_standings, gets_portion, passes_down, portion_comes_from_parent,
+  Standing, are_standings, gets_portion, is_in_branch, passes_down, portion_comes_from_parent,
   portion_goes_to_successor, root_passes_down, takers, takes,
 }
 import ./tree { Member, Tree, generation_of, is_tree, parent_of }

@@ -4,18 +4,20 @@ pub module
 
 import unicode
 import ./fraction {
-  add_up_to_one, equal_values_are_equal_fractions, one_is_largest, sum_bottom, units_keep_order,
+  add_up_to_one, equal_values_are_equal_fractions, have_equal_sums, one_is_largest,
+  same_units_same_sum, sum_bottom, sum_in_units, sum_top, units_keep_order,
 }
 import ./rule {
-  Split, amounts_of, are_amounts, are_portions, are_splits, at, count_passing_in, count_reached_in,
-  count_reached_successors, count_takers, due_bottom, due_top, find_portions, find_splits, follows,
-  generation_is_even, heads_are_even, is_due, later_gets_no_more, portion_is_due, pooled_for,
-  portions_are_amounts, takers_get_the_whole, ways_for,
+  Split, amount_in_branch, amounts_of, are_amounts, are_portions, are_splits, at,
+  branch_takes_its_amount, count_passing_in, count_reached_in, count_reached_successors,
+  count_takers, due_bottom, due_top, find_portions, find_splits, follows, generation_is_even,
+  heads_are_even, is_due, later_gets_no_more, portion_is_due, pooled_for, portions_are_amounts,
+  siblings_are_even, sums_match, taken_in_branch, takers_get_the_whole, ways_for,
 }
 import ./standing {
   ancestor_can_receive, anyone_can_receive, are_standings, branch_has_recipient, find_standings,
   gets_portion, is_in_branch, line_has_taker, line_is_ancestry, line_passes_down, passes_down,
-  root_passes_down, takers, takes, takes_above, whole_reaches_root,
+  portion_comes_through_head, takers, takes, takes_above, whole_reaches_root,
 }
 import ./tree { Member, generation_of, is_line_to, is_tree, parent_of }
 
@@ -47,6 +49,7 @@ pub type Distribution {
   claim are_splits(@tree.members, @rule, @splits)
   claim are_portions(@tree.members, @splits, @portions)
   claim are_due(@shares, @tree.members, @rule, @fallback)
+  claim pays_exactly_the_entitled(@shares, @tree.members)
 
 // Nobody in the tree can receive, and no fallback can take their place.
 pub type NoRecipient = no_fallback | fallback_cannot_receive(Text)

@@ -46,3 +46,67 @@ proof fn Distribution.shares_compare_as_amounts(self, a: Share, b: Share) {
   @share_is_amount(b)
   units_keep_order(a.fraction, b.fraction, first, second, @scale())
 }
+
+proof fn Distribution.branch_is_paid_its_amount(self, head: Int) {
+  require @rule is :by_branch, 0 < head < @tree.members.size, @paid_in_branch(head).size > 0
+
+  spec paid = @paid_in_branch(head)
+
+  claim are_amounts(@tree.members, @rule, @amounts()) and gets_portion(@tree.members, head)
+  claim sum_top(paid) * @scale() == at(@amounts(), head) * sum_bottom(paid)
+
+  members = @tree.members
+  in_branch = @shares.filter(share => is_in_branch(members, @recipient_of(share), head))
+  prove anyone_can_receive(members)
+  @share_is_amount(in_branch[0])
+  portion_comes_through_head(members, @recipient_of(in_branch[0]), head)
+  prove every index, fraction in paid { fraction.is_ratio(fraction.units(@scale()), @scale()) } by {
+    @share_is_amount(in_branch[index])
+  }
+
+  sum_in_units(paid, @scale())
+  @paid_is_taken(head)
+  branch_takes_its_amount(members, @amounts(), head)
+
+  // Without this, the proof takes a long search.
+  prove paid.sum(fraction => fraction.units(@scale())) == at(@amounts(), head)
+}
+
+// Adding up a branch share by share is the same as adding it up member by member.
+proof fn Distribution.paid_is_taken(self, head: Int) {
+  require anyone_can_receive(@tree.members)
+
+  claim @paid_in_branch(head).sum(fraction => fraction.units(@scale()))
+    == taken_in_branch(@tree.members, @amounts(), head)
+
+  members = @tree.members
+  amounts = @amounts()
+  scale = @scale()
+  prove every index, position in takers(members, members.size) {
+    @recipient_of(@shares[index]) == position
+      and @shares[index].fraction.units(scale) == at(amounts, position)
+  } by {
+    @share_is_portion(index)
+  }
+
+  filter_sum(
+    @shares,
+    share => is_in_branch(members, @recipient_of(share), head),
+    share => share.fraction.units(scale),
+  )
+  sums_match(
+    @shares,
+    takers(members, members.size),
+    share => if is_in_branch(members, @recipient_of(share), head) {
+      share.fraction.units(scale)
+    } else {
+      0
+    },
+    i => amount_in_branch(members, amounts, head, i),
+  )
+  filter_sum(
+    range_list(0, members.size),
+    i => takes(members, i),
+    i => amount_in_branch(members, amounts, head, i),
+  )
+}

@@ -1,6 +1,117 @@
 // Proves the claims of fairness.stet for whole amounts, like those in total.stet.
 part of rule
 
+internal proof fn siblings_are_even(members: [Member], amounts: [Int], a: Int, b: Int) {
+  require are_amounts(members, :by_branch, amounts), 0 < a < members.size, 0 < b < members.size
+  require gets_portion(members, a), gets_portion(members, b)
+  require parent_of(members, a) == parent_of(members, b)
+
+  claim at(amounts, a) == at(amounts, b)
+
+  someone_shares_the_split(members, :by_branch, a)
+}
+
+// A member's amount if they're in the branch, and otherwise zero.
+internal spec fn amount_in_branch(
+  members: [Member],
+  amounts: [Int],
+  head: Int,
+  position: Int,
+) -> Int {
+  if is_in_branch(members, position, head) { at(amounts, position) } else { 0 }
+}
+
+internal spec fn taken_in_branch(members: [Member], amounts: [Int], head: Int) -> Int {
+  range_list(0, members.size)
+    .sum(i => if takes(members, i) { amount_in_branch(members, amounts, head, i) } else { 0 })
+}
+
+// By branch, all that reaches a branch's head is taken within that branch, since each of its pools
+// balances.
+internal proof fn branch_takes_its_amount(members: [Member], amounts: [Int], head: Int) {
+  require are_amounts(members, :by_branch, amounts), 0 <= head < members.size
+  require gets_portion(members, head)
+
+  claim taken_in_branch(members, amounts, head) == at(amounts, head)
+
+  prove every pool in 0..members.size {
+    passed_in_branch(members, amounts, head, pool) == drawn_in_branch(members, amounts, head, pool)
+  } by {
+    branch_pool_balances(members, amounts, head, pool)
+  }
+
+  sum_by_group(
+    members.size,
+    i => is_reached_below(members, head, i),
+    i => parent_of(members, i),
+    i => at(amounts, i),
+    pool => passed_in_branch(members, amounts, head, pool),
+  )
+  taken_or_passed_in_branch(members, amounts, head, members.size)
+}
+
+spec fn is_reached_below(members: [Member], head: Int, position: Int) -> Bool {
+  position != head and is_in_branch(members, position, head) and gets_portion(members, position)
+}
+
+spec fn passed_in_branch(members: [Member], amounts: [Int], head: Int, pool: Int) -> Int {
+  if passes_down(members, pool) { amount_in_branch(members, amounts, head, pool) } else { 0 }
+}
+
+spec fn drawn_in_branch(members: [Member], amounts: [Int], head: Int, pool: Int) -> Int {
+  range_list(0, members.size)
+    .sum(i => if is_reached_below(members, head, i) and parent_of(members, i) == pool {
+      at(amounts, i)
+    } else {
+      0
+    })
+}
+
+proof fn branch_pool_balances(members: [Member], amounts: [Int], head: Int, pool: Int) {
+  require are_amounts(members, :by_branch, amounts), 0 <= head, 0 <= pool < members.size
+
+  claim passed_in_branch(members, amounts, head, pool)
+    == drawn_in_branch(members, amounts, head, pool)
+
+  everyone = range_list(0, members.size)
+  if is_in_branch(members, pool, head) {
+    pool_balances(members, :by_branch, amounts, pool)
+    sum_differs_at(
+      everyone,
+      pool,
+      i => if pays_into(members, :by_branch, pool, i) { at(amounts, i) } else { 0 },
+      _ => 0,
+    )
+    sum_same(
+      everyone,
+      i => if draws_from(members, :by_branch, pool, i) { at(amounts, i) } else { 0 },
+      i => if is_reached_below(members, head, i) and parent_of(members, i) == pool {
+        at(amounts, i)
+      } else {
+        0
+      },
+    )
+  } else {
+    prove every i in 0..members.size {
+      not (is_reached_below(members, head, i) and parent_of(members, i) == pool)
+    }
+  }
+}
+
+proof fn taken_or_passed_in_branch(members: [Member], amounts: [Int], head: Int, end: Int) {
+  require gets_portion(members, head), head >= 0, end >= 0
+  decreases end
+
+  claim (if head < end { at(amounts, head) } else { 0 })
+      + range_list(0, end)
+        .sum(i => if is_reached_below(members, head, i) { at(amounts, i) } else { 0 })
+    == range_list(0, end)
+        .sum(i => if takes(members, i) { amount_in_branch(members, amounts, head, i) } else { 0 })
+      + range_list(0, end).sum(i => passed_in_branch(members, amounts, head, i))
+
+  if end > 0 { taken_or_passed_in_branch(members, amounts, head, end - 1) }
+}
+
 internal proof fn heads_are_even(members: [Member], amounts: [Int], a: Int, b: Int) {
   require are_amounts(members, :by_head, amounts), 0 <= a < members.size, 0 <= b < members.size
   require takes(members, a), takes(members, b)

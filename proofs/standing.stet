@@ -112,3 +112,16 @@ internal proof fn line_is_ancestry(members: [Member], line: [Size], end: Int) {
 
   if end > 0 { line_is_ancestry(members, line, end - 1) }
 }
+
+internal proof fn portion_comes_through_head(members: [Member], position: Int, head: Int) {
+  require is_tree(members), 0 <= position < members.size
+  require gets_portion(members, position), is_in_branch(members, position, head)
+  decreases position
+
+  claim gets_portion(members, head)
+
+  if position != head {
+    portion_comes_from_parent(members, position)
+    portion_comes_through_head(members, parent_of(members, position), head)
+  }
+}

@@ -431,19 +431,19 @@ proof fn sum_by_group(
   )
 }
 
-proof fn sums_match(
-  fractions: [Fraction],
+internal proof fn sums_match<T: Exact>(
+  items: [T],
   positions: [Int],
-  f: fn(Fraction) -> Int,
+  f: fn(T) -> Int,
   g: fn(Int) -> Int,
 ) {
-  require fractions.size == positions.size,
-    every index, position in positions { f(fractions[index]) == g(position) }
+  require items.size == positions.size,
+    every index, position in positions { f(items[index]) == g(position) }
   decreases positions.size
 
-  claim fractions.sum(f) == positions.sum(g)
+  claim items.sum(f) == positions.sum(g)
 
   if positions.size > 0 {
-    sums_match(fractions[..positions.size - 1], positions[..positions.size - 1], f, g)
+    sums_match(items[..positions.size - 1], positions[..positions.size - 1], f, g)
   }
 }
