@@ -44,6 +44,20 @@ test "a tree with no recipient and no fallback is refused" {
   expect distribute(outline(each("Ada", "Ada\n  Ben")), each(Rule.all)) fails :no_fallback
 }
 
+expect "{NoRecipient.no_fallback}" == "nobody in the tree can receive, and there's no fallback"
+
+expect "{NoRecipient.fallback_cannot_receive("Ben")}"
+  == "nobody in the tree can receive, not even the fallback, Ben"
+
+test "a distribution is of the tree as it was" {
+  var tree = family()
+  found = distribute(tree, :by_branch)
+  tree.mark("Ben", can_receive: false)
+  tree.add("Zed", parent: "Ada", can_receive: true)
+  expect found.share_of("Ben") == Fraction.of(1, 3) and found.explain("Zed") is none
+  expect distribute(tree, :by_branch).share_of("Kit") == Fraction.of(1, 4)
+}
+
 test "the fallback gets everything if nobody can receive" {
   found = distribute(outline("Ada\n  Ben"), each(Rule.all), fallback: "State")
   expect found.shares == [Share { recipient: "State", fraction: Fraction.one(), is_fallback: true }]

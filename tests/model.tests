@@ -292,6 +292,21 @@ test "larger trees agree with the model" (picks: List<(u8, u8)>) {
   expect_agreement(rows)
 }
 
+type Picks = List<(u8, u8)> where it.size <= 40
+
+// In the trees above, an early taker often closes off everyone after them. Here only those with no
+// successors can receive, so paths are long, and portions are pooled again and again.
+test "trees with their takers at the bottom agree with the model" (picks: Picks) {
+  var rows: List<Row> = [Row { parent: 0, can_receive: false }]
+  for (back, mark) in picks {
+    parent = rows.size - 1 - Int(back) % min(rows.size, 6)
+    rows[parent].can_receive = false
+    rows.push(Row { parent, can_receive: mark % 4 != 3 })
+  }
+
+  expect_agreement(rows)
+}
+
 test "empty branches change nothing, wherever they're added" (picks: List<(u8, u8, u8?)>) {
   var plain = Tree.new("0", can_receive: false), padded = copy plain
   var names: List<Text> = ["0"]
