@@ -17,12 +17,6 @@ pub proof fn by_branch_is_fair(distribution: Distribution, a: Int, b: Int) {
   distribution.branch_is_paid_its_amount(a)
   distribution.branch_is_paid_its_amount(b)
   siblings_are_even(members, distribution.amounts(), a, b)
-  same_units_same_sum(
-    distribution.paid_in_branch(a),
-    distribution.paid_in_branch(b),
-    at(distribution.amounts(), a),
-    distribution.scale(),
-  )
 }
 
 // By head, all takers get the same.
@@ -33,7 +27,6 @@ pub proof fn by_head_is_fair(distribution: Distribution, a: Share, b: Share) {
 
   if anyone_can_receive(distribution.tree.members) {
     distribution.share_is_amount(a)
-    distribution.share_is_amount(b)
     distribution.shares_compare_as_amounts(a, b)
     heads_are_even(
       distribution.tree.members,
@@ -65,6 +58,8 @@ pub proof fn by_generation_is_fair(distribution: Distribution, a: Share, b: Shar
     distribution.share_is_amount(a)
     distribution.share_is_amount(b)
     distribution.shares_compare_as_amounts(a, b)
+
+    // Within one generation they're equal, and from each generation to the next they can only fall.
     generation_is_even(members, distribution.amounts(), first, second)
     later_gets_no_more(members, distribution.amounts(), first, second)
   }

@@ -57,7 +57,6 @@ proof fn Distribution.branch_is_paid_its_amount(self, head: Int) {
 
   members = @tree.members
   in_branch = @shares.filter(share => is_in_branch(members, @recipient_of(share), head))
-  prove anyone_can_receive(members)
   @share_is_amount(in_branch[0])
   portion_comes_through_head(members, @recipient_of(in_branch[0]), head)
   prove every index, fraction in paid { fraction.is_ratio(fraction.units(@scale()), @scale()) } by {

@@ -112,11 +112,13 @@ proof fn same_standing(plain: [Member], padded: [Member], places: [Int], positio
       and is_in_branch(plain, other, position) == is_in_branch(padded, place, places[position])
   } by {
     same_branch(plain, padded, places, position, other)
-    same_branch(plain, padded, places, other, position)
+    same_branch(plain, padded, places, other, position)  // For those below the member.
   }
 
   // A standing depends only on who can receive above and below, and none of the padding can.
   prove ancestor_can_receive(plain, position) == ancestor_can_receive(padded, places[position])
+
+  // That was those above, and this is those below.
   prove branch_has_recipient(plain, position) == branch_has_recipient(padded, places[position])
 }
 

@@ -49,10 +49,3 @@ internal proof fn units_keep_order(a: Fraction, b: Fraction, first: Int, second:
 
   equal_values_are_equal_fractions(a, b)
 }
-
-internal proof fn same_units_same_sum(left: [Fraction], right: [Fraction], units: Int, scale: Int) {
-  require sum_top(left) * scale == units * sum_bottom(left)
-  require sum_top(right) * scale == units * sum_bottom(right), scale > 0
-
-  claim have_equal_sums(left, right)
-}

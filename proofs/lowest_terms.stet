@@ -8,7 +8,6 @@ pub proof fn equal_values_are_equal_fractions(left: Fraction, right: Fraction) {
   if left.is_ratio(right.top(), right.bottom()) {
     lowest_bottom_is_least(left.top(), left.bottom(), right.top(), right.bottom())
     lowest_bottom_is_least(right.top(), right.bottom(), left.top(), left.bottom())
-    prove left.top() == right.top()
     left.numerator.equals_by_value(right.numerator)
     left.denominator.equals_by_value(right.denominator)
   }
@@ -21,7 +20,7 @@ proof fn lowest_bottom_is_least(a: Int, b: Int, c: Int, d: Int) {
 
   Weights { x, y } = bezout(a, b)
   coprimes_make_one(a, b)
-  prove d == b * (c * x + d * y)
+  prove d == b * (c * x + d * y)  // So d is a multiple of b.
 }
 
 proof fn quotients_are_coprime(a: Int, b: Int) {
@@ -40,9 +39,9 @@ proof fn canceled_product_is_coprime(a: Int, b: Int, c: Int, d: Int, g: Int, h: 
   claim are_coprime(a * c, d * b)
 
   factors_are_coprime(a, b, g, h)
-  factors_are_coprime(c, d, h, g)
+  factors_are_coprime(c, d, h, g)  // Now each top is coprime to each bottom.
   tops_multiply(a, c, d)
-  tops_multiply(a, c, b)
+  tops_multiply(a, c, b)  // Now their product is too.
   bottoms_multiply(a * c, d, b)
 }
 
@@ -64,7 +63,9 @@ proof fn tops_multiply(a: Int, c: Int, b: Int) {
   first = bezout(a, b)
   second = bezout(c, b)
   coprimes_make_one(a, b)
-  coprimes_make_one(c, b)
+  coprimes_make_one(c, b)  // That gives two sums that equal 1.
+
+  // Their product is a third.
   only_coprimes_make_one(a * c, b, first.x * second.x, a * first.x * second.y + first.y)
 }
 
@@ -76,7 +77,7 @@ proof fn bottoms_multiply(a: Int, b: Int, d: Int) {
   first = bezout(a, b)
   second = bezout(a, d)
   coprimes_make_one(a, b)
-  coprimes_make_one(a, d)
+  coprimes_make_one(a, d)  // As above, these two sums are multiplied.
   only_coprimes_make_one(a, b * d, first.x + b * first.y * second.x, first.y * second.y)
 }
 
@@ -98,7 +99,6 @@ proof fn coprimes_make_one(a: Int, b: Int) {
 
   claim a * bezout(a, b).x + b * bezout(a, b).y == 1
 
-  prove gcd(a, b) <= b
   prove divides_both(gcd(a, b), a, b)
 }
 

@@ -90,7 +90,6 @@ internal proof fn portions_are_amounts(
   }
 
   prove follows(members, splits, portions, 0)
-  prove amounts[0] == scale
 }
 
 proof fn amounts_chain(
