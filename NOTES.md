@@ -17,8 +17,16 @@
 4. Everyone who can receive, and has no ancestor who can, gets a share above zero. Nobody else in
    the tree gets anything.
 5. Each share is the exact fraction that the chosen rule gives, however large the tree is.
-6. A share's path runs from the root to its recipient, and its arithmetic gives that share.
-7. A comparison shows the same shares as distributing under each rule would.
+6. A share's path runs from the root to its recipient, and its arithmetic gives that share. Its
+   numbers are true head counts, so 2 pooled portions split 4 ways is never shown as 1 split 2 ways.
+   The fallback's path is one step.
+7. A comparison shows the same shares as distributing under each rule would, and judges the rules by
+   those shares' exact values.
+8. Each rule is fair. By branch, the branches with a taker under one parent get the same in total. By
+   head, all takers get the same. By generation, the takers of one generation get the same, and
+   never less than those of a later one.
+9. An explanation gives the true reason, the ancestor who took, and the numbers of the share's path.
+10. Every fraction is in lowest terms.
 
 ## Other rules
 - A fallback who is also in the tree is treated as the tree says. They take as a member if they
