@@ -1,5 +1,6 @@
 // A name can be any text, so these check what it can do to the sentences that it's printed in.
-import shares { Tree }
+import shares { Fraction, Rule, Tree }
+import unicode
 
 test "a name can't add a step to someone else's explanation" {
   forger = "Eve takes 1, undivided.\n  Mal"
@@ -12,4 +13,67 @@ test "a name can't add a step to someone else's explanation" {
       Eve takes 1, undivided.\u{fffd}  Mal passes down 1, undivided.
       Flo takes 1, undivided.
     """
+}
+
+// Returns every kind of sentence that the package writes, with `name` in each place that a name
+// can have.
+fn sentences_about(name: Str, rule: Rule) -> List<Text> {
+  var sentences = List<Text>()
+
+  // On a line of three, each member is in turn the one with the name, and the one who takes.
+  for place in 0..3 {
+    var line: List<Text> = ["Ada", "Ben"]
+    line.insert(place, name)
+    for taker in 0..=3 {
+      var tree = Tree.new(line[0], can_receive: taker == 0)
+      for n in 1..3 {
+        tree.add(line[n], parent: line[n - 1], can_receive: taker == n)
+      }
+
+      found = shares.distribute(tree, rule, fallback: "State")
+      for member in line {
+        sentences.push(found.explain(member) else panic("it's a member"))
+      }
+    }
+  }
+
+  for can_receive in [false, true] {
+    found = shares.distribute(Tree.new("Ada", can_receive), rule, fallback: name)
+    sentences.push(found.explain(name) else panic("it's the fallback"))
+  }
+
+  var named = Tree.new(name, can_receive: false), other = Tree.new("Ada", can_receive: false)
+  named.add(name, parent: name, can_receive: true) catch e { sentences.push("{e}") }
+  other.mark(name, can_receive: true) catch e { sentences.push("{e}") }
+  _ = shares.distribute(named, rule, fallback: name) catch e { sentences.push("{e}") }
+  sentences
+}
+
+// Whatever the name, the sentences are those for a plain one, spelled as a table would spell it.
+fn expect_harmless(name: Str, rule: Rule) {
+  in_table = unicode.format_table([[name]], [])
+  expected =
+    sentences_about("Zed", rule).map(text => text.replace("Zed", in_table.trim_suffix("\n")))
+  expect sentences_about(name, rule) == expected
+}
+
+test "a name changes nothing else in a sentence" (text: Text, rule: Rule) {
+  expect_harmless("<{text}>", rule)  // The brackets keep it apart from the other members' names.
+}
+
+test "no character that's unsafe to print reaches a sentence" {
+  for code in 0..=0xffff {
+    if Char.of(u32(code)) is some(c) and c.is_unsafe_to_print() {
+      expect_harmless("Zoë{c}李", :by_branch)
+    }
+  }
+}
+
+test "a name that's returned as data is exactly as it was given" (text: Text, rule: Rule) {
+  name = text + each("", "\n", "\u{200f}")
+  tree = Tree.new(name, can_receive: true)
+  found = shares.distribute(tree, rule)
+  expect found.shares[0].recipient == name and shares.compare(tree).rows[0].recipient == name
+  expect found.path_of(name) is some([only]) and only.name == name
+  expect found.share_of(name) == Fraction.one()
 }
