@@ -27,6 +27,7 @@
    never less than those of a later one.
 9. An explanation gives the true reason, the ancestor who took, and the numbers of the share's path.
 10. Every fraction is in lowest terms.
+11. A name never adds a line to an explanation, a table or an error, or disguises the words around it.
 
 ## Other rules
 - A fallback who is also in the tree is treated as the tree says. They take as a member if they
@@ -34,4 +35,7 @@
   unable to.
 - Names are compared byte for byte, so "Ann" and "ann" are two members. A member has one parent, so
   someone who inherits along two lines needs two names, and counts as two heads.
+- A name can be any text, even an empty one, and is returned exactly as it was given. Where the
+  package prints one, a character that's unsafe to print becomes U+FFFD, and the invisible marks
+  U+200E, U+200F and U+061C are left out. So two names can print alike.
 - A distribution is of the tree as it was. Changing the tree afterward doesn't affect it.

@@ -10,41 +10,50 @@ pub fn Distribution.explain(self, name: Str) -> Text? {
     if ancestor_can_receive(@tree.members, position) {
       any head, ancestor in @tree.members {
         takes_above(@tree.members, head, position)
-          and text == name + " receives nothing, because " + ancestor.name + " takes their branch."
+          and text
+            == printable(name)
+              + " receives nothing, because "
+              + printable(ancestor.name)
+              + " takes their branch."
       }
     } else if @tree.members[position].can_receive {
       @path_of(name) is some(path) and is_derivation(text, path, @rule)
     } else if branch_has_recipient(@tree.members, position) {
-      text == name + " can't receive, so their portion passes down."
+      text == printable(name) + " can't receive, so their portion passes down."
     } else {
-      text == name + " receives nothing, because nobody in their branch can receive."
+      text == printable(name) + " receives nothing, because nobody in their branch can receive."
     }
   }
 
   claim if result is some(text) and not @tree.has(name) {
     if anyone_can_receive(@tree.members) {
-      text == name + " receives nothing as the fallback, because someone in the tree can receive."
+      text
+        == printable(name)
+          + " receives nothing as the fallback, because someone in the tree can receive."
     } else {
-      text == name + " receives the whole as the fallback, because nobody in the tree can receive."
+      text
+        == printable(name)
+          + " receives the whole as the fallback, because nobody in the tree can receive."
     }
   }
 
   proof whole_reaches_root(@tree.members)
+  subject = printable(name)
   position = @tree.position_of(name) else {
     if @fallback != name { return none }
     return if @standings[0].is_reached() {
-      "{name} receives nothing as the fallback, because someone in the tree can receive."
+      "{subject} receives nothing as the fallback, because someone in the tree can receive."
     } else {
-      "{name} receives the whole as the fallback, because nobody in the tree can receive."
+      "{subject} receives the whole as the fallback, because nobody in the tree can receive."
     }
   }
 
   match @standings[position] {
     :takes => @derivation(position)
-    :passes_down => "{name} can't receive, so their portion passes down."
-    :no_recipient => "{name} receives nothing, because nobody in their branch can receive."
+    :passes_down => "{subject} can't receive, so their portion passes down."
+    :no_recipient => "{subject} receives nothing, because nobody in their branch can receive."
     :ancestor_took =>
-      "{name} receives nothing, because {@taker_above(position)} takes their branch."
+      "{subject} receives nothing, because {printable(@taker_above(position))} takes their branch."
   }
 }
 
@@ -55,13 +64,13 @@ fn Distribution.derivation(self, taker: Size) -> Text {
 
   path = @path_to(taker)
   last = path[path.size - 1]
-  var text = "{last.name} receives {last.portion} {@rule.title}."
+  var text = "{printable(last.name)} receives {last.portion} {@rule.title}."
   for index, step in path {
     invariant text == headline(last, @rule) + step_lines(path, index)
 
     verb = if index == path.size - 1 { "takes" } else { "passes down" }
     amount = if index == 0 { "the whole" } else { working(path[index - 1], step) }
-    text.add("\n  {step.name} {verb} {amount}.")
+    text.add("\n  {printable(step.name)} {verb} {amount}.")
   }
 
   text
@@ -98,7 +107,7 @@ spec fn is_derivation(text: [u8], path: [Step], rule: Rule) -> Bool {
 }
 
 spec fn headline(last: Step, rule: Rule) -> [u8] {
-  last.name + " receives " + last.portion.written() + " " + rule.title + "."
+  printable(last.name) + " receives " + last.portion.written() + " " + rule.title + "."
 }
 
 spec fn step_lines(path: [Step], end: Int) -> [u8] {
@@ -109,7 +118,9 @@ spec fn step_lines(path: [Step], end: Int) -> [u8] {
 
 spec fn step_line(path: [Step], index: Int) -> [u8] {
   step = path.get(index) else return []
-  start = "\n  " + step.name + if index + 1 < path.size { " passes down " } else { " takes " }
+  start = "\n  "
+    + printable(step.name)
+    + if index + 1 < path.size { " passes down " } else { " takes " }
   above = path.get(index - 1) else return start + "the whole."
   start + step.portion.written() + source_of(above, step) + "."
 }

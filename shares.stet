@@ -7,6 +7,7 @@ import ./fraction {
   add_up_to_one, equal_values_are_equal_fractions, have_equal_sums, one_is_largest, sum_bottom,
   sum_in_units, sum_top, units_keep_order,
 }
+import ./names { printable }
 import ./rule {
   Split, amount_in_branch, amounts_of, are_amounts, are_portions, are_splits, at,
   branch_takes_its_amount, count_passing_in, count_reached_in, count_reached_successors,
@@ -59,7 +60,7 @@ pub NoRecipient is Shown {
     match self {
       :no_fallback => "nobody in the tree can receive, and there's no fallback"
       :fallback_cannot_receive(name) =>
-        "nobody in the tree can receive, not even the fallback, {name}"
+        "nobody in the tree can receive, not even the fallback, {printable(name)}"
     }
   }
 }

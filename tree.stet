@@ -1,5 +1,6 @@
 // The tree of successors. It's kept as a flat list with every parent before its successors, so
 // nothing that reads it has to recurse, and a tree can be of any depth.
+import ./names { printable }
 
 // `parent` is a position in the tree's list. The root has none, and is generation 0.
 internal data Member { name: Text, can_receive: Bool, parent: Size?, generation: Size }
@@ -16,8 +17,8 @@ pub type TreeError = duplicate_name(Text) | unknown_name(Text)
 pub TreeError is Shown {
   fn text(self) -> Text {
     match self {
-      :duplicate_name(name) => "{name} is already in the tree"
-      :unknown_name(name) => "{name} isn't in the tree"
+      :duplicate_name(name) => "{printable(name)} is already in the tree"
+      :unknown_name(name) => "{printable(name)} isn't in the tree"
     }
   }
 }
