@@ -56,8 +56,22 @@ fn check_comb(generations: Int) {
   check(last?.denominator == Nat.from_u64(2).pow(generations), "the smallest share is exact")
 }
 
+// The root takes, so everyone else is told so in one short sentence. That should take about a
+// second in all, and would take half an hour if each call walked up the line.
+fn check_closed_chain(generations: Int) {
+  var tree = Tree.new("0", can_receive: true)
+  for n in 1..=generations { tree.add("{n}", parent: "{n - 1}", can_receive: true) }
+  found = shares.distribute(tree, :by_branch)
+  start = Clock.monotonic()
+  for n in 1..=generations {
+    check(found.explain("{n}") == "{n} receives nothing, because 0 takes their branch.", "0 took")
+    check(Clock.monotonic() - start < 60s, "everyone is told within a minute")
+  }
+}
+
 fn main() {
   check_wide(1415)  // About a million recipients.
   check_chain(1_000_000)
   check_comb(10_000)
+  check_closed_chain(1_000_000)
 }
