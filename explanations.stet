@@ -92,11 +92,7 @@ fn Distribution.taker_above(self, position: Size) -> Text {
     takes_above(@tree.members, head, position) and result == ancestor.name
   }
 
-  line = @tree.line_to(position)
-  proof line_has_taker(@tree.members, line, line.size - 1)
-  proof line_is_ancestry(@tree.members, line, line.size - 1)
-  taker = line.first_where(above => @standings[above] is :takes)
-  @tree.members[taker else panic("an ancestor took")].name
+  @tree.members[@takers_above[position] else panic("an ancestor took")].name
 }
 
 // The claims are written in terms of these definitions, which are never compiled.

@@ -16,8 +16,8 @@ import ./rule {
   siblings_are_even, sums_match, taken_in_branch, takers_get_the_whole, ways_for,
 }
 import ./standing {
-  ancestor_can_receive, anyone_can_receive, are_standings, branch_has_recipient, find_standings,
-  gets_portion, is_in_branch, line_has_taker, line_is_ancestry, line_passes_down, passes_down,
+  ancestor_can_receive, anyone_can_receive, are_standings, are_takers_above, branch_has_recipient,
+  find_standings, find_takers_above, gets_portion, is_in_branch, line_passes_down, passes_down,
   portion_comes_through_head, takers, takes, takes_above, whole_reaches_root,
 }
 import ./tree { Member, generation_of, is_line_to, is_tree, parent_of }
@@ -43,10 +43,12 @@ pub type Distribution {
   // The tree as it was distributed. The lists below are indexed by its positions.
   tree: Tree,
   standings: List<Standing>,
+  takers_above: List<Size?>,
   splits: List<Split>,
   portions: List<Fraction>,
 }
   claim are_standings(@tree.members, @standings)
+  claim are_takers_above(@tree.members, @takers_above)
   claim are_splits(@tree.members, @rule, @splits)
   claim are_portions(@tree.members, @splits, @portions)
   claim are_due(@shares, @tree.members, @rule, @fallback)
@@ -107,7 +109,8 @@ pub fn distribute(tree: Tree, rule: Rule, fallback: Str? = none) -> Distribution
     }
   }
 
-  Distribution { rule, shares, fallback, tree, standings, splits, portions }
+  takers_above = find_takers_above(tree, standings)
+  Distribution { rule, shares, fallback, tree, standings, takers_above, splits, portions }
 }
 
 fn fallback_share(tree: Tree, fallback: Str?) -> Share fails NoRecipient {

@@ -62,6 +62,28 @@ fn find_branches_with_recipients(tree: Tree) -> List<Bool> {
   found
 }
 
+// Returns, by position, the ancestor who takes each member's branch, if there is one.
+internal fn find_takers_above(tree: Tree, standings: [Standing]) -> List<Size?> {
+  proved require are_standings(tree.members, standings)
+
+  claim never panics
+  claim are_takers_above(tree.members, result)
+
+  var found = List<Size?>()
+  for position, member in tree.members {
+    invariant found.size == position
+    invariant every done, taker in found { is_taker_above(tree.members, taker, done) }
+
+    found.push(match member.parent {
+      some(parent) if standings[parent] is :takes => parent
+      some(parent) => found[parent]
+      none => none
+    })
+  }
+
+  found
+}
+
 // The claims are written in terms of these definitions, which are never compiled.
 
 // Whether a member is `head` or is anywhere below it.
@@ -125,4 +147,16 @@ internal spec fn takers(members: [Member], end: Int) -> [Int] {
 internal spec fn are_standings(members: [Member], standings: [Standing]) -> Bool {
   standings.size == members.size
     and every position, standing in standings { standing == standing_of(members, position) }
+}
+
+internal spec fn are_takers_above(members: [Member], found: [Size?]) -> Bool {
+  found.size == members.size
+    and every position, taker in found { is_taker_above(members, taker, position) }
+}
+
+spec fn is_taker_above(members: [Member], taker: Size?, position: Int) -> Bool {
+  match taker {
+    some(head) => takes_above(members, head, position)
+    none => not ancestor_can_receive(members, position)
+  }
 }

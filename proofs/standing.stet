@@ -91,28 +91,6 @@ internal proof fn line_passes_down(members: [Member], line: [Size], end: Int) {
   }
 }
 
-// If any ancestor of the member at `end` on a line of descent can receive, then one of them takes.
-internal proof fn line_has_taker(members: [Member], line: [Size], end: Int) {
-  require is_tree(members), 0 <= end < line.size, is_line_to(members, line, line[line.size - 1])
-  require ancestor_can_receive(members, line[end])
-  decreases end
-
-  claim any index in 0..end { takes(members, line[index]) }
-
-  if end > 0 and ancestor_can_receive(members, line[end - 1]) {
-    line_has_taker(members, line, end - 1)
-  }
-}
-
-internal proof fn line_is_ancestry(members: [Member], line: [Size], end: Int) {
-  require is_tree(members), 0 <= end < line.size, is_line_to(members, line, line[line.size - 1])
-  decreases end
-
-  claim every index in 0..=end { is_in_branch(members, line[end], line[index]) }
-
-  if end > 0 { line_is_ancestry(members, line, end - 1) }
-}
-
 internal proof fn portion_comes_through_head(members: [Member], position: Int, head: Int) {
   require is_tree(members), 0 <= position < members.size
   require gets_portion(members, position), is_in_branch(members, position, head)
