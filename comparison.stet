@@ -16,6 +16,8 @@ pub fn compare(tree: Tree, fallback: Str? = none) -> Comparison fails NoRecipien
   claim never panics except ["deep recursion"]
   claim succeeds
     == (anyone_can_receive(tree.members) or fallback is some(name) and not tree.has(name))
+  claim if fails :no_fallback { fallback is none }
+  claim if fails :fallback_cannot_receive(culprit) { fallback == culprit }
   claim if succeeds {
     every rule in Rule.all { are_due(result.column(rule), tree.members, rule, fallback) }
   }

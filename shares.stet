@@ -72,6 +72,8 @@ pub fn distribute(tree: Tree, rule: Rule, fallback: Str? = none) -> Distribution
   claim never panics except ["deep recursion"]  // `big` recurses on very long numbers.
   claim succeeds
     == (anyone_can_receive(tree.members) or fallback is some(name) and not tree.has(name))
+  claim if fails :no_fallback { fallback is none }
+  claim if fails :fallback_cannot_receive(culprit) { fallback == culprit }
   claim if succeeds { add_up_to_one(result.shares.map(share => share.fraction)) }
   claim if succeeds { are_due(result.shares, tree.members, rule, fallback) }
   claim if succeeds { pays_exactly_the_entitled(result.shares, tree.members) }

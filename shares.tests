@@ -172,6 +172,7 @@ test "a comparison is printed as a table" {
 
 test "a comparison has the fallback if nobody else can receive" {
   expect compare(outline("Ada")) fails :no_fallback
+  expect compare(outline("Ada"), fallback: "Ada") fails :fallback_cannot_receive("Ada")
   expect "{compare(outline("Ada"), fallback: "State")}" == """
     recipient         by branch  by head  by generation  best off
     State (fallback)  1          1        1              any rule

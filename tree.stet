@@ -37,6 +37,12 @@ pub fn Tree.new(root: Str, can_receive: Bool) -> Tree {
 pub fn Tree.add(edit self, name: Str, parent: Str, can_receive: Bool) fails TreeError {
   claim succeeds == ((old self).has(parent) and not (old self).has(name))
   claim if fails { identical(self, old self) }
+  claim if (old self).has(name) {
+    fails :duplicate_name(culprit) and culprit == name
+  } else if not (old self).has(parent) {
+    fails :unknown_name(culprit) and culprit == parent
+  }
+
   claim if succeeds {
     @members.size == old @members.size + 1 and (old @members).is_prefix_of(@members)
   }
@@ -55,6 +61,7 @@ pub fn Tree.add(edit self, name: Str, parent: Str, can_receive: Bool) fails Tree
 // Changes whether a member can receive.
 pub fn Tree.mark(edit self, name: Str, can_receive: Bool) fails TreeError {
   claim succeeds == (old self).has(name)
+  claim if fails { fails :unknown_name(culprit) and culprit == name }
   claim @members.size == old @members.size
   claim every position, before in old @members {
     @members[position]

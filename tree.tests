@@ -15,6 +15,7 @@ test "a name can only be used once, so nobody can be their own ancestor" {
   var tree = ada_and_ben()
   expect tree.add("Ben", parent: "Ada", can_receive: false) fails :duplicate_name("Ben")
   expect tree.add("Ada", parent: "Ben", can_receive: true) fails :duplicate_name("Ada")
+  expect tree.add("Ben", parent: "Bea", can_receive: true) fails :duplicate_name("Ben")
   expect tree.members == ada_and_ben().members
 }
 
