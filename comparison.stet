@@ -14,6 +14,7 @@ pub data ComparedShare {
 
 pub fn compare(tree: Tree, fallback: Str? = none) -> Comparison fails NoRecipient {
   claim never panics except ["deep recursion"]
+  claim terminates
   claim succeeds
     == (anyone_can_receive(tree.members) or fallback is some(name) and not tree.has(name))
   claim if fails :no_fallback { fallback is none }
@@ -37,6 +38,9 @@ pub fn compare(tree: Tree, fallback: Str? = none) -> Comparison fails NoRecipien
 }
 
 pub fn ComparedShare.under(self, rule: Rule) -> Fraction {
+  claim never panics
+  claim terminates
+
   // The other claims in this file read a row through this function, and callers read its fields.
   claim if rule is :by_branch { result == @by_branch }
   claim if rule is :by_head { result == @by_head }
@@ -51,6 +55,8 @@ pub fn ComparedShare.under(self, rule: Rule) -> Fraction {
 
 // Returns the rule that gives this recipient the most, or all of those that tie.
 pub fn ComparedShare.best_rules(self) -> List<Rule> {
+  claim never panics except ["deep recursion"]
+  claim terminates
   claim every rule: Rule { result.has(rule) == @is_best(@under(rule)) }
 
   // There's always one, and they're in the order of `Rule.all`, with none repeated.
@@ -63,6 +69,9 @@ pub fn ComparedShare.best_rules(self) -> List<Rule> {
 
 // Whether two rules give every recipient the same share.
 pub fn Comparison.rules_agree(self, first: Rule, second: Rule) -> Bool {
+  claim never panics
+  claim terminates
+
   // They disagree just when someone would gain or lose by the choice.
   claim result == not any row in @rows {
     row.under(first).exceeds(row.under(second)) or row.under(second).exceeds(row.under(first))
@@ -81,6 +90,9 @@ pub fn Comparison.rules_agree(self, first: Rule, second: Rule) -> Bool {
 pub Comparison is Shown {
   // Writes a table with a line for each recipient.
   fn text(self) -> Text {
+    claim never panics except ["deep recursion"]
+    claim terminates
+
     heading: List<Text> = ["recipient"] + Rule.all.map(rule => "{rule.title}") + ["best off"]
     unicode.format_table([heading] + @rows.map(cells_of), [])
   }

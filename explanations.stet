@@ -5,6 +5,7 @@ part of shares
 // line for each step of their path. Returns none for any other name.
 pub fn Distribution.explain(self, name: Str) -> Text? {
   claim never panics except ["deep recursion"]  // `big` recurses to print a very long number.
+  claim terminates
   claim (result is not none) == (@tree.has(name) or @fallback == name)
   claim if result is some(text) and @tree.position_of(name) is some(position) {
     if ancestor_can_receive(@tree.members, position) {

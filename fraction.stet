@@ -14,6 +14,8 @@ pub Fraction is Equal
 pub Fraction is Shown {
   // Writes a fraction as "2/9", and a whole number as "1".
   fn text(self) -> Text {
+    claim never panics except ["deep recursion"]
+    claim terminates
     claim result == @written()
 
     if @denominator.to_u64() == 1 { "{@numerator}" } else { "{@numerator}/{@denominator}" }
@@ -23,24 +25,32 @@ pub Fraction is Shown {
 pub fn Fraction.of(numerator: Int, denominator: Int) -> Fraction {
   require numerator >= 0, denominator > 0
 
+  claim never panics except ["deep recursion"]
+  claim terminates
   claim result.is_ratio(numerator, denominator)
 
   reduced(Nat.from_u64(u64(numerator)), Nat.from_u64(u64(denominator)))
 }
 
 pub fn Fraction.zero() -> Fraction {
+  claim never panics
+  claim terminates
   claim result.top() == 0
 
   Fraction { numerator: Nat.zero(), denominator: Nat.from_u64(1) }
 }
 
 pub fn Fraction.one() -> Fraction {
+  claim never panics
+  claim terminates
   claim result.top() == 1 and result.bottom() == 1
 
   Fraction { numerator: Nat.from_u64(1), denominator: Nat.from_u64(1) }
 }
 
 pub fn Fraction.add(self, other: Fraction) -> Fraction {
+  claim never panics except ["deep recursion"]
+  claim terminates
   claim result.is_ratio(
     @top() * other.bottom() + other.top() * @bottom(),
     @bottom() * other.bottom(),
@@ -51,6 +61,8 @@ pub fn Fraction.add(self, other: Fraction) -> Fraction {
 }
 
 pub fn Fraction.mul(self, other: Fraction) -> Fraction {
+  claim never panics except ["deep recursion"]
+  claim terminates
   claim result.is_ratio(@top() * other.top(), @bottom() * other.bottom())
 
   // Canceling crosswise first is much faster than reducing the product, if either factor is small.
@@ -72,6 +84,8 @@ pub fn Fraction.mul(self, other: Fraction) -> Fraction {
 
 // Returns -1, 0 or 1, as this fraction is less than, equal to or greater than the other.
 pub fn Fraction.compare(self, other: Fraction) -> Int {
+  claim never panics except ["deep recursion"]
+  claim terminates
   claim result == (@top() * other.bottom() - other.top() * @bottom()).sign()
 
   @numerator.mul(other.denominator).compare(other.numerator.mul(@denominator))

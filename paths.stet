@@ -11,6 +11,7 @@ pub data Step { name: Text, pooled: Size, ways: Size, portion: Fraction }
 // fallback's path is a single step. Returns none for anyone who gets nothing.
 pub fn Distribution.path_of(self, name: Str) -> List<Step>? {
   claim never panics
+  claim terminates
   claim if @tree.position_of(name) is some(position) {
     match result {
       some(path) => takes(@tree.members, position) and @is_path_to(path, position)

@@ -59,6 +59,9 @@ pub type NoRecipient = no_fallback | fallback_cannot_receive(Text)
 
 pub NoRecipient is Shown {
   fn text(self) -> Text {
+    claim never panics
+    claim terminates
+
     match self {
       :no_fallback => "nobody in the tree can receive, and there's no fallback"
       :fallback_cannot_receive(name) =>
@@ -70,6 +73,7 @@ pub NoRecipient is Shown {
 // Divides the whole among those in the tree who take. If nobody does, it all goes to the fallback.
 pub fn distribute(tree: Tree, rule: Rule, fallback: Str? = none) -> Distribution fails NoRecipient {
   claim never panics except ["deep recursion"]  // `big` recurses on very long numbers.
+  claim terminates
   claim succeeds
     == (anyone_can_receive(tree.members) or fallback is some(name) and not tree.has(name))
   claim if fails :no_fallback { fallback is none }
@@ -145,6 +149,7 @@ fn takers_shares(tree: Tree, standings: [Standing], portions: [Fraction]) -> Lis
 // Returns zero for a member or a fallback who gets nothing, and none for any other name.
 pub fn Distribution.share_of(self, name: Str) -> Fraction? {
   claim never panics
+  claim terminates
   claim (result is not none) == (@tree.has(name) or @fallback == name)
   claim if result is some(found) and @tree.position_of(name) is some(position) {
     if takes(@tree.members, position) {
@@ -171,6 +176,7 @@ pub fn Distribution.share_of(self, name: Str) -> Fraction? {
 // Says whether a member takes, or why not. Returns none for a name that isn't in the tree.
 pub fn Distribution.standing_of(self, name: Str) -> Standing? {
   claim never panics
+  claim terminates
   claim match @tree.position_of(name) {
     some(position) => result == standing.standing_of(@tree.members, position)
     none => result is none

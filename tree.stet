@@ -16,6 +16,9 @@ pub type TreeError = duplicate_name(Text) | unknown_name(Text)
 
 pub TreeError is Shown {
   fn text(self) -> Text {
+    claim never panics
+    claim terminates
+
     match self {
       :duplicate_name(name) => "{printable(name)} is already in the tree"
       :unknown_name(name) => "{printable(name)} isn't in the tree"
@@ -25,6 +28,8 @@ pub TreeError is Shown {
 
 // Starts a tree from its root, the original recipient. A root that can receive takes everything.
 pub fn Tree.new(root: Str, can_receive: Bool) -> Tree {
+  claim never panics
+  claim terminates
   claim result.members == [Member { name: root, can_receive, parent: none, generation: 0 }]
 
   Tree {
@@ -35,6 +40,8 @@ pub fn Tree.new(root: Str, can_receive: Bool) -> Tree {
 
 // Adds a successor of `parent`, who has to be in the tree already. A failure changes nothing.
 pub fn Tree.add(edit self, name: Str, parent: Str, can_receive: Bool) fails TreeError {
+  claim never panics
+  claim terminates
   claim succeeds == ((old self).has(parent) and not (old self).has(name))
   claim if fails { identical(self, old self) }
   claim if (old self).has(name) {
@@ -60,6 +67,8 @@ pub fn Tree.add(edit self, name: Str, parent: Str, can_receive: Bool) fails Tree
 
 // Changes whether a member can receive.
 pub fn Tree.mark(edit self, name: Str, can_receive: Bool) fails TreeError {
+  claim never panics
+  claim terminates
   claim succeeds == (old self).has(name)
   claim if fails { fails :unknown_name(culprit) and culprit == name }
   claim @members.size == old @members.size
@@ -73,6 +82,8 @@ pub fn Tree.mark(edit self, name: Str, can_receive: Bool) fails TreeError {
 }
 
 pub fn Tree.has(self, name: Str) -> Bool {
+  claim never panics
+  claim terminates
   claim result == @members.any(member => member.name == name)
 
   @positions.has(name)
