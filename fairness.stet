@@ -65,6 +65,35 @@ pub proof fn by_generation_is_fair(distribution: Distribution, a: Share, b: Shar
   }
 }
 
+// By generation, what the earlier generations left is divided evenly among the branches that start
+// in a taker's generation and have a taker. Since the shares add up to one, that settles them all.
+pub proof fn by_generation_divides_what_is_left(distribution: Distribution, share: Share) {
+  require distribution.rule is :by_generation
+  require distribution.shares.has(share), not share.is_fallback
+
+  spec generation = distribution.generation_for(share)
+  spec left = distribution.paid_from(generation)
+
+  claim share.fraction.is_ratio(
+    sum_top(left),
+    sum_bottom(left) * distribution.count_paid_branches(generation),
+  )
+
+  members = distribution.tree.members
+  taker = distribution.recipient_of(share)
+  distribution.share_is_amount(share)
+  distribution.paid_from_is_taken(generation)
+  distribution.paid_branches_are_reached(generation)
+  rest_is_divided_evenly(members, distribution.amounts(), taker)
+  part_of_sum(
+    share.fraction,
+    left,
+    at(distribution.amounts(), taker),
+    distribution.count_paid_branches(generation),
+    distribution.scale(),
+  )
+}
+
 // The claims are written in terms of these definitions, which are never compiled.
 
 // The position of a share's recipient in the tree, or -1 for the fallback.
@@ -80,4 +109,16 @@ spec fn Distribution.paid_in_branch(self, head: Int) -> [Fraction] {
   @shares
     .filter(share => is_in_branch(@tree.members, @recipient_of(share), head))
     .map(share => share.fraction)
+}
+
+// The shares of a generation and all later ones.
+spec fn Distribution.paid_from(self, generation: Int) -> [Fraction] {
+  @shares.filter(share => @generation_for(share) >= generation).map(share => share.fraction)
+}
+
+// How many members of a generation have a share, or someone below them who does.
+spec fn Distribution.count_paid_branches(self, generation: Int) -> Int {
+  range_list(0, @tree.members.size).count(
+    head => generation_of(@tree.members, head) == generation and @paid_in_branch(head).size > 0
+  )
 }

@@ -4,21 +4,21 @@ pub module
 
 import unicode
 import ./fraction {
-  add_up_to_one, equal_values_are_equal_fractions, have_equal_sums, one_is_largest, sum_bottom,
-  sum_in_units, sum_top, units_keep_order,
+  add_up_to_one, equal_values_are_equal_fractions, have_equal_sums, one_is_largest, part_of_sum,
+  sum_bottom, sum_in_units, sum_top, units_keep_order,
 }
 import ./names { printable }
 import ./rule {
-  Split, amount_in_branch, amounts_of, are_amounts, are_portions, are_splits, at,
-  branch_takes_its_amount, count_passing_in, count_reached_in, count_reached_successors,
-  count_takers, due_bottom, due_top, find_portions, find_splits, follows, generation_is_even,
-  heads_are_even, is_due, later_gets_no_more, portion_is_due, pooled_for, portions_are_amounts,
-  siblings_are_even, sums_match, taken_in_branch, takers_get_the_whole, ways_for,
+  Split, amounts_of, are_amounts, are_portions, are_splits, at, branch_takes_its_amount,
+  count_passing_in, count_reached_in, count_reached_successors, count_takers, due_bottom, due_top,
+  find_portions, find_splits, follows, generation_is_even, heads_are_even, is_due,
+  later_gets_no_more, portion_is_due, pooled_for, portions_are_amounts, rest_is_divided_evenly,
+  siblings_are_even, sums_match, taken_from, taken_in_branch, takers_get_the_whole, ways_for,
 }
 import ./standing {
   ancestor_can_receive, anyone_can_receive, are_standings, are_takers_above, branch_has_recipient,
   find_standings, find_takers_above, gets_portion, is_in_branch, line_passes_down, passes_down,
-  portion_comes_through_head, takers, takes, takes_above, whole_reaches_root,
+  portion_comes_through_head, portion_ends_at_taker, takers, takes, takes_above, whole_reaches_root,
 }
 import ./tree { Member, generation_of, is_line_to, is_tree, parent_of }
 

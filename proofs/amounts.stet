@@ -64,23 +64,50 @@ proof fn Distribution.branch_is_paid_its_amount(self, head: Int) {
   }
 
   sum_in_units(paid, @scale())
-  @paid_is_taken(head)
+  @paid_is_taken(i => is_in_branch(members, i, head))
+  prove paid.sum(fraction => fraction.units(@scale())) == taken_in_branch(members, @amounts(), head)
   branch_takes_its_amount(members, @amounts(), head)
 
   // Without this, the proof takes a long search.
   prove paid.sum(fraction => fraction.units(@scale())) == at(@amounts(), head)
 }
 
-// Adding up a branch share by share is the same as adding it up member by member.
-proof fn Distribution.paid_is_taken(self, head: Int) {
+proof fn Distribution.paid_from_is_taken(self, generation: Int) {
   require anyone_can_receive(@tree.members)
 
-  claim @paid_in_branch(head).sum(fraction => fraction.units(@scale()))
-    == taken_in_branch(@tree.members, @amounts(), head)
+  spec paid = @paid_from(generation)
+  spec taken = taken_from(@tree.members, @amounts(), generation, @tree.members.size)
+
+  claim sum_top(paid) * @scale() == taken * sum_bottom(paid)
 
   members = @tree.members
   amounts = @amounts()
   scale = @scale()
+  later = @shares.filter(share => @generation_for(share) >= generation)
+  prove every index, fraction in paid { fraction.is_ratio(fraction.units(scale), scale) } by {
+    @share_is_amount(later[index])
+  }
+
+  sum_in_units(paid, scale)
+  @paid_is_taken(i => generation_of(members, i) >= generation)
+  prove paid.sum(fraction => fraction.units(scale)) == taken
+}
+
+// Adding up part of the tree share by share is the same as adding it up member by member.
+proof fn Distribution.paid_is_taken(self, is_in: fn(Int) -> Bool) {
+  require anyone_can_receive(@tree.members)
+
+  spec members = @tree.members
+  spec amounts = @amounts()
+  spec scale = @scale()
+
+  claim @shares
+      .filter(share => is_in(@recipient_of(share)))
+      .map(share => share.fraction)
+      .sum(fraction => fraction.units(scale))
+    == range_list(0, members.size)
+      .sum(i => if takes(members, i) and is_in(i) { at(amounts, i) } else { 0 })
+
   prove every index, position in takers(members, members.size) {
     @recipient_of(@shares[index]) == position
       and @shares[index].fraction.units(scale) == at(amounts, position)
@@ -88,24 +115,62 @@ proof fn Distribution.paid_is_taken(self, head: Int) {
     @share_is_portion(index)
   }
 
-  filter_sum(
-    @shares,
-    share => is_in_branch(members, @recipient_of(share), head),
-    share => share.fraction.units(scale),
-  )
+  filter_sum(@shares, share => is_in(@recipient_of(share)), share => share.fraction.units(scale))
   sums_match(
     @shares,
     takers(members, members.size),
-    share => if is_in_branch(members, @recipient_of(share), head) {
-      share.fraction.units(scale)
-    } else {
-      0
-    },
-    i => amount_in_branch(members, amounts, head, i),
+    share => if is_in(@recipient_of(share)) { share.fraction.units(scale) } else { 0 },
+    i => if is_in(i) { at(amounts, i) } else { 0 },
   )
   filter_sum(
     range_list(0, members.size),
     i => takes(members, i),
-    i => amount_in_branch(members, amounts, head, i),
+    i => if is_in(i) { at(amounts, i) } else { 0 },
   )
+}
+
+proof fn Distribution.paid_branches_are_reached(self, generation: Int) {
+  require anyone_can_receive(@tree.members)
+
+  spec members = @tree.members
+
+  claim @count_paid_branches(generation) == count_reached_in(members, generation, members.size)
+
+  prove every head in 0..members.size {
+    (@paid_in_branch(head).size > 0) == gets_portion(members, head)
+  } by {
+    @branch_is_paid_if_reached(head)
+  }
+
+  count_same(
+    range_list(0, members.size),
+    head => generation_of(members, head) == generation and @paid_in_branch(head).size > 0,
+    i => gets_portion(members, i) and generation_of(members, i) == generation,
+  )
+}
+
+proof fn Distribution.branch_is_paid_if_reached(self, head: Int) {
+  require anyone_can_receive(@tree.members), 0 <= head < @tree.members.size
+
+  claim (@paid_in_branch(head).size > 0) == gets_portion(@tree.members, head)
+
+  members = @tree.members
+  in_branch = @shares.filter(share => is_in_branch(members, @recipient_of(share), head))
+  if in_branch.size > 0 {
+    @share_is_amount(in_branch[0])
+    portion_comes_through_head(members, @recipient_of(in_branch[0]), head)
+  } else if gets_portion(members, head) {
+    portion_ends_at_taker(members, head)
+    prove every index, position in takers(members, members.size) {
+      not is_in_branch(members, position, head)
+    } by {
+      @share_is_portion(index)
+    }
+
+    prove every position in 0..members.size {
+      if takes(members, position) { takers(members, members.size).has(position) }
+    } by {
+      prove range_list(0, members.size)[position] == position
+    }
+  }
 }

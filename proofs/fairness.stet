@@ -153,6 +153,85 @@ internal proof fn later_gets_no_more(members: [Member], amounts: [Int], earlier:
   }
 }
 
+// What's taken by those before position `end`, in a generation and all later ones.
+internal spec fn taken_from(members: [Member], amounts: [Int], generation: Int, end: Int) -> Int {
+  range_list(0, end).sum(i => if takes(members, i) and generation_of(members, i) >= generation {
+    at(amounts, i)
+  } else {
+    0
+  })
+}
+
+spec fn reaching(members: [Member], amounts: [Int], generation: Int, end: Int) -> Int {
+  range_list(0, end)
+    .sum(i => if is_reached_in(members, generation, i) { at(amounts, i) } else { 0 })
+}
+
+spec fn is_reached_in(members: [Member], generation: Int, position: Int) -> Bool {
+  gets_portion(members, position) and generation_of(members, position) == generation
+}
+
+internal proof fn rest_is_divided_evenly(members: [Member], amounts: [Int], taker: Int) {
+  require are_amounts(members, :by_generation, amounts)
+  require 0 <= taker < members.size, takes(members, taker)
+
+  spec generation = generation_of(members, taker)
+
+  claim taken_from(members, amounts, generation, members.size)
+    == at(amounts, taker) * count_reached_in(members, generation, members.size)
+
+  all_that_reaches_is_taken(members, amounts, generation)
+  prove every i in 0..members.size {
+    if is_reached_in(members, generation, i) { at(amounts, i) == at(amounts, taker) }
+  } by {
+    generation_is_even(members, amounts, i, taker)
+  }
+
+  sum_of_equals(
+    range_list(0, members.size),
+    i => is_reached_in(members, generation, i),
+    i => at(amounts, i),
+    1,
+    at(amounts, taker),
+  )
+}
+
+// All that reaches a generation is taken there or later, since each pool from there on balances.
+proof fn all_that_reaches_is_taken(members: [Member], amounts: [Int], generation: Int) {
+  require are_amounts(members, :by_generation, amounts), 0 <= generation <= members.size
+  decreases members.size - generation
+
+  claim taken_from(members, amounts, generation, members.size)
+    == reaching(members, amounts, generation, members.size)
+
+  if generation < members.size {
+    all_that_reaches_is_taken(members, amounts, generation + 1)
+    pool_balances(members, :by_generation, amounts, generation)
+    taken_or_pooled(members, amounts, generation, members.size)
+    sum_same(
+      range_list(0, members.size),
+      i => if draws_from(members, :by_generation, generation, i) { at(amounts, i) } else { 0 },
+      i => if is_reached_in(members, generation + 1, i) { at(amounts, i) } else { 0 },
+    )
+  }
+}
+
+proof fn taken_or_pooled(members: [Member], amounts: [Int], generation: Int, end: Int) {
+  require end >= 0
+  decreases end
+
+  claim reaching(members, amounts, generation, end)
+      + taken_from(members, amounts, generation + 1, end)
+    == taken_from(members, amounts, generation, end)
+      + range_list(0, end).sum(i => if pays_into(members, :by_generation, generation, i) {
+        at(amounts, i)
+      } else {
+        0
+      })
+
+  if end > 0 { taken_or_pooled(members, amounts, generation, end - 1) }
+}
+
 // Everyone who passes a portion into a pool has at least one successor who draws from it.
 proof fn pool_is_split_no_fewer_ways(members: [Member], generation: Int) {
   require is_tree(members), generation >= 0

@@ -103,3 +103,27 @@ internal proof fn portion_comes_through_head(members: [Member], position: Int, h
     portion_comes_through_head(members, parent_of(members, position), head)
   }
 }
+
+internal proof fn portion_ends_at_taker(members: [Member], head: Int) {
+  require is_tree(members), 0 <= head < members.size, gets_portion(members, head)
+  decreases members.size - head
+
+  claim any position in 0..members.size {
+    takes(members, position) and is_in_branch(members, position, head)
+  }
+
+  if passes_down(members, head) {
+    portion_goes_to_successor(members, head)
+    everyone = range_list(0, members.size)
+    prove every i in 0..members.size { everyone[i] == i }
+    next = everyone.find_where(i => parent_of(members, i) == head and gets_portion(members, i))
+    if next is some(successor) {
+      portion_ends_at_taker(members, successor)
+      prove every position in 0..members.size {
+        if is_in_branch(members, position, successor) { is_in_branch(members, position, head) }
+      } by {
+        branch_by_successor(members, position, head)
+      }
+    }
+  }
+}
