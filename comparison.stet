@@ -99,6 +99,12 @@ pub Comparison is Shown {
 }
 
 fn cells_of(row: ComparedShare) -> List<Text> {
+  claim result is [who, by_branch, by_head, by_generation, _]
+    and who == (if row.is_fallback { row.recipient + " (fallback)" } else { row.recipient })
+    and by_branch == row.by_branch.written()
+    and by_head == row.by_head.written()
+    and by_generation == row.by_generation.written()
+
   name = if row.is_fallback { "{row.recipient} (fallback)" } else { row.recipient }
   best = row.best_rules()
   verdict = if best.size == Rule.all.size {

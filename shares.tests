@@ -180,6 +180,34 @@ test "a comparison has the fallback if nobody else can receive" {
     """
 }
 
+test "a table names the best rules, for every way that three shares can rank" {
+  (branch, head, generation) = (each(1..=3), each(1..=3), each(1..=3))
+  row = ComparedShare {
+    recipient: "Ben",
+    is_fallback: false,
+    by_branch: Fraction.of(branch, 7),
+    by_head: Fraction.of(head, 7),
+    by_generation: Fraction.of(generation, 7),
+  }
+
+  most = max(branch, max(head, generation))
+  verdict = match (branch == most, head == most, generation == most) {
+    (true, true, true) => "any rule"
+    (true, true, false) => "by branch or by head"
+    (true, false, true) => "by branch or by generation"
+    (true, false, false) => "by branch"
+    (false, true, true) => "by head or by generation"
+    (false, true, false) => "by head"
+    (false, false, _) => "by generation"
+  }
+
+  expect "{Comparison { rows: [row] }}" == """
+    recipient  by branch  by head  by generation  best off
+    Ben        {branch}/7        {head}/7      {generation}/7            {verdict}
+
+    """
+}
+
 test "two rules agree only if they do for everyone" {
   cousins = compare(outline("Ada\n  Ben\n    Cy*\n  Dee\n    Eve*\n    Flo*"))
   expect cousins.rules_agree(:by_head, :by_generation)

@@ -55,6 +55,9 @@ fn expect_harmless(name: Str, rule: Rule) {
   expected =
     sentences_about("Zed", rule).map(text => text.replace("Zed", in_table.trim_suffix("\n")))
   expect sentences_about(name, rule) == expected
+
+  table = "{shares.compare(Tree.new(name, can_receive: true))}"
+  expect table.char_list().filter(c => c.is_unsafe_to_print()) == ['\n', '\n']
 }
 
 test "a name changes nothing else in a sentence" (text: Text, rule: Rule) {
