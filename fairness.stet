@@ -56,7 +56,6 @@ pub proof fn by_generation_is_fair(distribution: Distribution, a: Share, b: Shar
     first = distribution.recipient_of(a)
     second = distribution.recipient_of(b)
     distribution.share_is_amount(a)
-    distribution.share_is_amount(b)
     distribution.shares_compare_as_amounts(a, b)
 
     // Within one generation they're equal, and from each generation to the next they can only fall.
@@ -85,13 +84,6 @@ pub proof fn by_generation_divides_what_is_left(distribution: Distribution, shar
   distribution.paid_from_is_taken(generation)
   distribution.paid_branches_are_reached(generation)
   rest_is_divided_evenly(members, distribution.amounts(), taker)
-  part_of_sum(
-    share.fraction,
-    left,
-    at(distribution.amounts(), taker),
-    distribution.count_paid_branches(generation),
-    distribution.scale(),
-  )
 }
 
 // The claims are written in terms of these definitions, which are never compiled.

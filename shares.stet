@@ -4,8 +4,8 @@ pub module
 
 import unicode
 import ./fraction {
-  add_up_to_one, equal_values_are_equal_fractions, have_equal_sums, one_is_largest, part_of_sum,
-  sum_bottom, sum_in_units, sum_top, units_keep_order,
+  add_up_to_one, equal_values_are_equal_fractions, have_equal_sums, one_is_largest, sum_bottom,
+  sum_in_units, sum_top, units_keep_order,
 }
 import ./names { printable }
 import ./rule {

@@ -122,11 +122,6 @@ proof fn Distribution.paid_is_taken(self, is_in: fn(Int) -> Bool) {
     share => if is_in(@recipient_of(share)) { share.fraction.units(scale) } else { 0 },
     i => if is_in(i) { at(amounts, i) } else { 0 },
   )
-  filter_sum(
-    range_list(0, members.size),
-    i => takes(members, i),
-    i => if is_in(i) { at(amounts, i) } else { 0 },
-  )
 }
 
 proof fn Distribution.paid_branches_are_reached(self, generation: Int) {
@@ -141,12 +136,6 @@ proof fn Distribution.paid_branches_are_reached(self, generation: Int) {
   } by {
     @branch_is_paid_if_reached(head)
   }
-
-  count_same(
-    range_list(0, members.size),
-    head => generation_of(members, head) == generation and @paid_in_branch(head).size > 0,
-    i => gets_portion(members, i) and generation_of(members, i) == generation,
-  )
 }
 
 proof fn Distribution.branch_is_paid_if_reached(self, head: Int) {
@@ -157,7 +146,7 @@ proof fn Distribution.branch_is_paid_if_reached(self, head: Int) {
   members = @tree.members
   in_branch = @shares.filter(share => is_in_branch(members, @recipient_of(share), head))
   if in_branch.size > 0 {
-    @share_is_amount(in_branch[0])
+    @share_is_amount(in_branch[0])  // So its recipient takes.
     portion_comes_through_head(members, @recipient_of(in_branch[0]), head)
   } else if gets_portion(members, head) {
     portion_ends_at_taker(members, head)
@@ -169,8 +158,6 @@ proof fn Distribution.branch_is_paid_if_reached(self, head: Int) {
 
     prove every position in 0..members.size {
       if takes(members, position) { takers(members, members.size).has(position) }
-    } by {
-      prove range_list(0, members.size)[position] == position
     }
   }
 }

@@ -12,12 +12,7 @@ internal proof fn siblings_are_even(members: [Member], amounts: [Int], a: Int, b
 }
 
 // A member's amount if they're in the branch, and otherwise zero.
-internal spec fn amount_in_branch(
-  members: [Member],
-  amounts: [Int],
-  head: Int,
-  position: Int,
-) -> Int {
+spec fn amount_in_branch(members: [Member], amounts: [Int], head: Int, position: Int) -> Int {
   if is_in_branch(members, position, head) { at(amounts, position) } else { 0 }
 }
 

@@ -49,10 +49,3 @@ internal proof fn units_keep_order(a: Fraction, b: Fraction, first: Int, second:
 
   equal_values_are_equal_fractions(a, b)
 }
-
-internal proof fn part_of_sum(part: Fraction, all: [Fraction], amount: Int, ways: Int, scale: Int) {
-  require part.is_ratio(amount, scale), scale > 0
-  require sum_top(all) * scale == amount * ways * sum_bottom(all)
-
-  claim part.is_ratio(sum_top(all), sum_bottom(all) * ways)
-}

@@ -115,7 +115,6 @@ internal proof fn portion_ends_at_taker(members: [Member], head: Int) {
   if passes_down(members, head) {
     portion_goes_to_successor(members, head)
     everyone = range_list(0, members.size)
-    prove every i in 0..members.size { everyone[i] == i }
     next = everyone.find_where(i => parent_of(members, i) == head and gets_portion(members, i))
     if next is some(successor) {
       portion_ends_at_taker(members, successor)
