@@ -9,6 +9,9 @@
   laws start at the first generation that has a taker.
 - **When does the fallback receive?** Here it's only when nobody in the tree can, and then it gets
   everything. Giving it an empty branch's portion would reduce the others' shares.
+- **What should a path show by head?** Here the whole passes down undivided, and is split in the
+  last step. So two siblings can each be shown to pass down 1, though each one's branch gets less.
+  The alternative is to show what the takers in each branch get in total.
 
 ## Rules that must always hold
 1. The shares, including any fallback recipient's, add up to exactly one.
@@ -24,10 +27,12 @@
    those shares' exact values.
 8. Each rule is fair. By branch, the branches with a taker under one parent get the same in total. By
    head, all takers get the same. By generation, the takers of one generation get the same, and
-   never less than those of a later one.
+   never less than those of a later one. What's left is divided evenly at each generation.
 9. An explanation gives the true reason, the ancestor who took, and the numbers of the share's path.
 10. Every fraction is in lowest terms.
-11. A name never adds a line to an explanation, a table or an error, or disguises the words around it.
+11. A name never puts a line break, or any other character that's unsafe to print, into an
+    explanation, a table or an error's text.
+12. Looking up one member costs about as much as the answer, however large the tree is.
 
 ## Other rules
 - A fallback who is also in the tree is treated as the tree says. They take as a member if they

@@ -1,7 +1,7 @@
 // A name can be any text, and is kept and compared exactly. It's only changed for printing.
 import printf
 
-// Spells a name for a sentence, so that it can't start a line or disguise the words around it. Each
+// Spells a name for a sentence, so that it can't start a line or send a terminal an escape. Each
 // character that's unsafe to print becomes U+FFFD, except that the invisible marks which are common
 // in Hebrew and Arabic are left out. `unicode.format_table` does the same for a comparison.
 internal fn printable(name: Str) -> Text {
