@@ -1,17 +1,7 @@
 # Notes
 
 ## Open questions about the spec
-- **Does "counts all takers alike" include someone whose ancestor can receive?** Some wills read
-  "per capita" that way. Here it doesn't, since the spec says that nobody receives through a branch
-  whose ancestor has taken it.
-- **Where does division by branch start when the whole first generation is gone?** Here it still
-  starts at the first generation (strict per stirpes), since the spec says "at every branch". Some
-  laws start at the first generation that has a taker.
-- **When does the fallback receive?** Here it's only when nobody in the tree can, and then it gets
-  everything. Giving it an empty branch's portion would reduce the others' shares.
-- **What should a path show by head?** Here the whole passes down undivided, and is split in the
-  last step. So two siblings can each be shown to pass down 1, though each one's branch gets less.
-  The alternative is to show what the takers in each branch get in total.
+None.
 
 ## Rules that must always hold
 1. The shares, including any fallback recipient's, add up to exactly one.
@@ -32,9 +22,22 @@
 10. Every fraction is in lowest terms.
 11. A name never puts a line break, or any other character that's unsafe to print, into an
     explanation, a table or an error's text.
-12. Looking up one member costs about as much as the answer, however large the tree is.
+12. Looking up one member costs about as much as the answer, however large the tree is. Distributing
+    by head takes time in step with the size of the tree, however deep it is.
+13. By head, the portion shown for anyone on a path is exactly the total of the shares of the takers
+    in their branch.
+14. Under every rule, the paths never show more than there is. In any generation, the portions shown
+    for its members, each counted once, and the shares taken in earlier generations add up to
+    exactly one. If the fallback receives, no member is shown, and its share is that one.
 
 ## Other rules
+- By head doesn't count someone whose ancestor can receive.
+- By branch is strict: it divides at the first generation, even if nobody in it can receive.
+- The fallback receives only when nobody in the tree can, and then gets everything.
+- By head, in each step below the root, `pooled` is the number of takers in that member's branch,
+  and `ways` is the number in their parent's. If they're equal, the step's line says "undivided".
+  Otherwise it says "for 2 of the 4 takers below Ada", or for the taker, "as 1 of the 2 takers below
+  Eve".
 - A fallback who is also in the tree is treated as the tree says. They take as a member if they
   can, and if nobody can receive, the call is refused rather than paying someone who's marked as
   unable to.
