@@ -4,7 +4,8 @@ part of shares
 
 // One member on the way from the root to a recipient. Their `portion` is the previous step's, times
 // `pooled`, divided by `ways`. Those are head counts, so they're never canceled against each other.
-// Both are 1 in the first step, and `pooled` is only ever more than 1 by generation.
+// Both are 1 in the first step. After that, by head, they count the takers in the member's branch
+// and in their parent's, so the portion is what the member's branch gets in total.
 pub data Step { name: Text, pooled: Size, ways: Size, portion: Fraction }
 
 // Returns the steps from the root down to a recipient, whose share is the last step's portion. The
@@ -108,9 +109,8 @@ spec fn Distribution.has_head_counts(self, step: Step, position: Int) -> Bool {
   match @rule {
     :by_branch => step.pooled == 1
       and step.ways == count_reached_successors(members, parent_of(members, position), members.size)
-    :by_head => step.pooled == 1
-      and step.ways
-        == if passes_down(members, position) { 1 } else { count_takers(members, members.size) }
+    :by_head => step.pooled == count_takers_in(members, position)
+      and step.ways == count_takers_in(members, parent_of(members, position))
     :by_generation => step.pooled == count_passing_in(members, generation - 1, members.size)
       and step.ways == count_reached_in(members, generation, members.size)
   }

@@ -33,7 +33,7 @@ internal fn find_splits(tree: Tree, standings: [Standing], rule: Rule) -> List<S
   census = take_census(tree, standings)
   List.filled_by(tree.members.size, position => {
     proof someone_shares_the_split(tree.members, rule, position)
-    census.split_for(tree.members[position], standings[position], rule)
+    census.split_for(position, tree.members[position], standings[position], rule)
   })
 }
 
@@ -62,7 +62,7 @@ internal fn find_portions(tree: Tree, splits: [Split]) -> List<Fraction> {
 // The head counts that the rules divide by. They leave out everyone whom nothing reaches, which is
 // why an empty branch reduces nobody's share.
 type Census {
-  takers: Size,
+  takers_by_branch: List<Size>,
   reached_by_parent: List<Size>,
   reached_by_generation: List<Size>,
   passing_by_generation: List<Size>,
@@ -76,7 +76,7 @@ fn take_census(tree: Tree, standings: [Standing]) -> Census {
 
   zeros = List.filled(tree.members.size, Size(0))
   var census = Census {
-    takers: 0,
+    takers_by_branch: count_takers_by_branch(tree, standings),
     reached_by_parent: zeros,
     reached_by_generation: zeros,
     passing_by_generation: zeros,
@@ -86,7 +86,7 @@ fn take_census(tree: Tree, standings: [Standing]) -> Census {
     invariant census.counts(tree.members, position)
 
     match standings[position] {
-      :takes => census.takers += 1
+      :takes => {}
       :passes_down => census.passing_by_generation[member.generation] += 1
       :no_recipient | :ancestor_took => continue
     }
@@ -98,14 +98,30 @@ fn take_census(tree: Tree, standings: [Standing]) -> Census {
   census
 }
 
-fn Census.split_for(self, member: Member, standing: Standing, rule: Rule) -> Split {
+// Returns how many take in each member's branch, by position.
+fn count_takers_by_branch(tree: Tree, standings: [Standing]) -> List<Size> {
+  proved require are_standings(tree.members, standings)
+
+  claim never panics
+  claim result.size == tree.members.size
+  claim every head, n in result { n == count_takers_in(tree.members, head) }
+
+  var counts = standings.map(standing => Size(if standing is :takes { 1 } else { 0 }))
+
+  // Going backward finishes a member's count before it's added to their parent's.
+  for position, member in reverse tree.members {
+    if member.parent is some(parent) { counts[parent] += counts[position] }
+  }
+
+  counts
+}
+
+fn Census.split_for(self, position: Size, member: Member, standing: Standing, rule: Rule) -> Split {
   if not standing.is_reached() { return Split { pooled: 0, ways: 1 } }
   parent = member.parent else return Split { pooled: 1, ways: 1 }
   match rule {
     :by_branch => Split { pooled: 1, ways: @reached_by_parent[parent] }
-
-    // The whole passes down undivided until it comes to a taker.
-    :by_head => Split { pooled: 1, ways: if standing is :takes { @takers } else { 1 } }
+    :by_head => Split { pooled: @takers_by_branch[position], ways: @takers_by_branch[parent] }
     :by_generation => Split {
       pooled: @passing_by_generation[member.generation - 1],
       ways: @reached_by_generation[member.generation],
@@ -113,11 +129,11 @@ fn Census.split_for(self, member: Member, standing: Standing, rule: Rule) -> Spl
   }
 }
 
-// The claims are written in terms of these definitions, which are never compiled. Each count is of
-// the members before position `end`.
+// The claims are written in terms of these definitions, which are never compiled. A count that has
+// an `end` is of the members before that position.
 
-internal spec fn count_takers(members: [Member], end: Int) -> Int {
-  range_list(0, end).count(i => takes(members, i))
+internal spec fn count_takers_in(members: [Member], head: Int) -> Int {
+  range_list(0, members.size).count(i => takes(members, i) and is_in_branch(members, i, head))
 }
 
 internal spec fn count_reached_successors(members: [Member], parent: Int, end: Int) -> Int {
@@ -134,10 +150,11 @@ internal spec fn count_passing_in(members: [Member], generation: Int, end: Int) 
 }
 
 spec fn Census.counts(self, members: [Member], end: Int) -> Bool {
-  @takers == count_takers(members, end)
+  @takers_by_branch.size == members.size
     and @reached_by_parent.size == members.size
     and @reached_by_generation.size == members.size
     and @passing_by_generation.size == members.size
+    and (every key, n in @takers_by_branch { n == count_takers_in(members, key) })
     and (every key, n in @reached_by_parent { n == count_reached_successors(members, key, end) })
     and (every key, n in @reached_by_generation { n == count_reached_in(members, key, end) })
     and (every key, n in @passing_by_generation { n == count_passing_in(members, key, end) })
@@ -145,15 +162,19 @@ spec fn Census.counts(self, members: [Member], end: Int) -> Bool {
 
 internal spec fn pooled_for(members: [Member], rule: Rule, position: Int) -> Int {
   if not gets_portion(members, position) { return 0 }
-  if position == 0 or rule is not :by_generation { return 1 }
-  count_passing_in(members, generation_of(members, position) - 1, members.size)
+  if position == 0 { return 1 }
+  match rule {
+    :by_branch => 1
+    :by_head => count_takers_in(members, position)
+    :by_generation => count_passing_in(members, generation_of(members, position) - 1, members.size)
+  }
 }
 
 internal spec fn ways_for(members: [Member], rule: Rule, position: Int) -> Int {
   if position == 0 or not gets_portion(members, position) { return 1 }
   match rule {
     :by_branch => count_reached_successors(members, parent_of(members, position), members.size)
-    :by_head => if takes(members, position) { count_takers(members, members.size) } else { 1 }
+    :by_head => count_takers_in(members, parent_of(members, position))
     :by_generation => count_reached_in(members, generation_of(members, position), members.size)
   }
 }

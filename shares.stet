@@ -10,8 +10,8 @@ import ./fraction {
 import ./names { printable }
 import ./rule {
   Split, amounts_of, are_amounts, are_portions, are_splits, at, branch_takes_its_amount,
-  count_passing_in, count_reached_in, count_reached_successors, count_takers, due_bottom, due_top,
-  find_portions, find_splits, follows, generation_is_even, heads_are_even, is_due,
+  count_passing_in, count_reached_in, count_reached_successors, count_takers_in, due_bottom,
+  due_top, find_portions, find_splits, follows, generation_is_even, heads_are_even, is_due,
   later_gets_no_more, portion_is_due, pooled_for, portions_are_amounts, rest_is_divided_evenly,
   siblings_are_even, sums_match, taken_from, taken_in_branch, takers_get_the_whole, ways_for,
 }

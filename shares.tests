@@ -88,14 +88,46 @@ test "a member's share and standing are found by name" {
   expect found.share_of("Zed") is none and found.standing_of("Zed") is none
 }
 
-fn steps_to(name: Str, rule: Rule) -> List<Text> {
-  path = distribute(family(), rule).path_of(name) else panic("{name} takes")
+fn steps_to(name: Str, rule: Rule, tree: Tree = family()) -> List<Text> {
+  path = distribute(tree, rule).path_of(name) else panic("{name} takes")
   path.map(step => "{step.name} *{step.pooled}/{step.ways} = {step.portion}")
 }
 
 expect steps_to("Flo", :by_branch) == ["Ada *1/1 = 1", "Eve *1/3 = 1/3", "Flo *1/2 = 1/6"]
-expect steps_to("Flo", :by_head) == ["Ada *1/1 = 1", "Eve *1/1 = 1", "Flo *1/4 = 1/4"]
+expect steps_to("Flo", :by_head) == ["Ada *1/1 = 1", "Eve *2/4 = 1/2", "Flo *1/2 = 1/4"]
+expect steps_to("Dee", :by_head) == ["Ada *1/1 = 1", "Cy *1/4 = 1/4", "Dee *1/1 = 1/4"]
+expect steps_to("Ben", :by_head) == ["Ada *1/1 = 1", "Ben *1/4 = 1/4"]
 expect steps_to("Flo", :by_generation) == ["Ada *1/1 = 1", "Eve *1/3 = 1/3", "Flo *2/3 = 2/9"]
+
+// The family, after Gus has left his portion to three successors.
+fn larger_family() -> Tree {
+  outline("""
+    Ada
+      Ben*
+        Kit*
+      Cy
+        Dee*
+      Eve
+        Flo*
+        Gus
+          Ivy*
+          Jo*
+          Lee*
+      Hal
+    """)
+}
+
+fn family_with_one_paid_branch() -> Tree { outline("Ada\n  Eve\n    Flo*\n    Gus*\n  Hal") }
+
+test "by head, a step counts the takers in a branch, however far down they are" {
+  expect steps_to("Ivy", :by_head, larger_family())
+    == ["Ada *1/1 = 1", "Eve *4/6 = 2/3", "Gus *3/4 = 1/2", "Ivy *1/3 = 1/6"]
+}
+
+test "by head, a branch that has all the takers still counts them" {
+  expect steps_to("Flo", :by_head, family_with_one_paid_branch())
+    == ["Ada *1/1 = 1", "Eve *2/2 = 1", "Flo *1/2 = 1/2"]
+}
 
 test "a step's head counts aren't canceled against each other" {
   tree = outline("Ada\n  Ben\n    Cy*\n  Dee\n    Eve*\n    Flo*\n    Gus*")

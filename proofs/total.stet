@@ -112,7 +112,7 @@ proof fn heads_get_all(members: [Member], amounts: [Int]) {
 
   claim taken(members, amounts) == at(amounts, 0)
 
-  heads = count_takers(members, members.size)
+  heads = count_takers_in(members, 0)
   someone_takes(members, 0)
   prove every position in 0..members.size {
     if takes(members, position) { at(amounts, position) * heads == at(amounts, 0) }
@@ -150,14 +150,14 @@ proof fn someone_takes(members: [Member], position: Int) {
   require is_tree(members), 0 <= position < members.size, gets_portion(members, position)
   decreases members.size - position
 
-  claim count_takers(members, members.size) > 0
+  claim count_takers_in(members, 0) > 0
 
   if takes(members, position) {
     prove range_list(0, members.size)[position] == position
   } else {
     portion_goes_to_successor(members, position)
     prove every successor in position + 1..members.size {
-      if gets_portion(members, successor) { count_takers(members, members.size) > 0 }
+      if gets_portion(members, successor) { count_takers_in(members, 0) > 0 }
     } by {
       if gets_portion(members, successor) { someone_takes(members, successor) }
     }
@@ -167,7 +167,7 @@ proof fn someone_takes(members: [Member], position: Int) {
 proof fn root_takes_alone(members: [Member]) {
   require is_tree(members)
 
-  claim if takes(members, 0) { count_takers(members, members.size) == 1 }
+  claim if takes(members, 0) { count_takers_in(members, 0) == 1 }
 
   prove every position in 1..members.size {
     if gets_portion(members, position) { passes_down(members, 0) }
@@ -176,7 +176,7 @@ proof fn root_takes_alone(members: [Member]) {
   }
 
   prove every end in 1..=members.size {
-    if takes(members, 0) { count_takers(members, end) == 1 }
+    if takes(members, 0) { takers(members, end).size == 1 }
   }
 }
 

@@ -96,7 +96,7 @@ fn model_path(root: Person, rule: Rule, taker: Str) -> List<ModelStep> {
     generation = gone.flat_map(person => person.successors.filter(has_recipient))
     (pooled, ways) = match rule {
       :by_branch => (1, line[index - 1].successors.count(has_recipient))
-      :by_head => (1, if line[index].can_receive { takers(root).size } else { 1 })
+      :by_head => (takers(line[index]).size, takers(line[index - 1]).size)
       :by_generation => (gone.size, generation.size)
     }
 
