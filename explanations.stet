@@ -67,10 +67,18 @@ fn Distribution.derivation(self, taker: Size) -> Text {
   last = path[path.size - 1]
   var text = "{printable(last.name)} receives {last.portion} {@rule.title}."
   for index, step in path {
-    invariant text == headline(last, @rule) + step_lines(path, index)
+    invariant text == headline(last, @rule) + step_lines(path, @rule, index)
 
-    verb = if index == path.size - 1 { "takes" } else { "passes down" }
-    amount = if index == 0 { "the whole" } else { working(path[index - 1], step) }
+    is_taker = index == path.size - 1
+    verb = if is_taker { "takes" } else { "passes down" }
+    amount = if index == 0 {
+      "the whole"
+    } else if @rule is :by_head {
+      working_by_head(path[index - 1], step, is_taker)
+    } else {
+      working(path[index - 1], step)
+    }
+
     text.add("\n  {printable(step.name)} {verb} {amount}.")
   }
 
@@ -83,6 +91,14 @@ fn working(above: Step, step: Step) -> Text {
   if step.pooled == 1 and step.ways == 1 { return "{step.portion}, undivided" }
   pool = if step.pooled == 1 { "" } else { "{step.pooled} pooled portions of " }
   "{step.portion}, from {pool}{above.portion} split {step.ways} ways"
+}
+
+fn working_by_head(above: Step, step: Step, is_taker: Bool) -> Text {
+  claim result == step.portion.written() + source_by_head(above, step, is_taker)
+
+  if step.pooled == step.ways { return "{step.portion}, undivided" }
+  heads = if is_taker { "as 1" } else { "for {step.pooled}" }
+  "{step.portion}, {heads} of the {step.ways} takers below {printable(above.name)}"
 }
 
 fn Distribution.taker_above(self, position: Size) -> Text {
@@ -100,26 +116,34 @@ fn Distribution.taker_above(self, position: Size) -> Text {
 
 // A derivation gives the share that a path ends with, and then has a line for each of its steps.
 spec fn is_derivation(text: [u8], path: [Step], rule: Rule) -> Bool {
-  path.last() is some(last) and text == headline(last, rule) + step_lines(path, path.size)
+  path.last() is some(last) and text == headline(last, rule) + step_lines(path, rule, path.size)
 }
 
 spec fn headline(last: Step, rule: Rule) -> [u8] {
   printable(last.name) + " receives " + last.portion.written() + " " + rule.title + "."
 }
 
-spec fn step_lines(path: [Step], end: Int) -> [u8] {
+spec fn step_lines(path: [Step], rule: Rule, end: Int) -> [u8] {
   decreases end
 
-  if end <= 0 { [] } else { step_lines(path, end - 1) + step_line(path, end - 1) }
+  if end <= 0 {
+    []
+  } else {
+    step_lines(path, rule, end - 1) + step_line(path, rule, end - 1)
+  }
 }
 
-spec fn step_line(path: [Step], index: Int) -> [u8] {
+spec fn step_line(path: [Step], rule: Rule, index: Int) -> [u8] {
   step = path.get(index) else return []
-  start = "\n  "
-    + printable(step.name)
-    + if index + 1 < path.size { " passes down " } else { " takes " }
+  is_taker = index + 1 == path.size
+  start = "\n  " + printable(step.name) + if is_taker { " takes " } else { " passes down " }
   above = path.get(index - 1) else return start + "the whole."
-  start + step.portion.written() + source_of(above, step) + "."
+  source = match rule {
+    :by_head => source_by_head(above, step, is_taker)
+    :by_branch | :by_generation => source_of(above, step)
+  }
+
+  start + step.portion.written() + source + "."
 }
 
 spec fn source_of(above: Step, step: Step) -> [u8] {
@@ -129,4 +153,10 @@ spec fn source_of(above: Step, step: Step) -> [u8] {
   }
 
   if step.ways != 1 { ", from " + split } else { ", undivided" }
+}
+
+spec fn source_by_head(above: Step, step: Step, is_taker: Bool) -> [u8] {
+  if step.pooled == step.ways { return ", undivided" }
+  among = " of the " + decimal(step.ways) + " takers below " + printable(above.name)
+  if is_taker { ", as 1" + among } else { ", for " + decimal(step.pooled) + among }
 }

@@ -133,10 +133,14 @@ fn model_derivation(root: Person, rule: Rule, taker: Str) -> Text {
     }
 
     above = path[index - 1].amount.printed()
-    source = match (step.pooled, step.ways) {
-      (1, 1) => "undivided"
-      (1, ways) => "from {above} split {ways} ways"
-      (pooled, ways) => "from {pooled} pooled portions of {above} split {ways} ways"
+    parent = path[index - 1].name
+    source = match (rule, step.pooled, step.ways) {
+      (:by_head, pooled, ways) if pooled == ways => "undivided"
+      (:by_head, _, ways) if step.name == taker => "as 1 of the {ways} takers below {parent}"
+      (:by_head, pooled, ways) => "for {pooled} of the {ways} takers below {parent}"
+      (_, 1, 1) => "undivided"
+      (_, 1, ways) => "from {above} split {ways} ways"
+      (_, pooled, ways) => "from {pooled} pooled portions of {above} split {ways} ways"
     }
 
     lines.push("{start} {step.amount.printed()}, {source}.")

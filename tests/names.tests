@@ -15,6 +15,18 @@ test "a name can't add a step to someone else's explanation" {
     """
 }
 
+test "by head, a parent's name is printed safely in their successor's line too" {
+  var tree = Tree.new("Ada", can_receive: false)
+  for name in ["E\nve", "Hal"] { tree.add(name, parent: "Ada", can_receive: false) }
+  for name in ["Flo", "Gus"] { tree.add(name, parent: "E\nve", can_receive: true) }
+  expect shares.distribute(tree, :by_head).explain("Flo") == """
+    Flo receives 1/2 by head.
+      Ada passes down the whole.
+      E\u{fffd}ve passes down 1, undivided.
+      Flo takes 1/2, as 1 of the 2 takers below E\u{fffd}ve.
+    """
+}
+
 // Returns every kind of sentence that the package writes, with `name` in each place that a name
 // can have.
 fn sentences_about(name: Str, rule: Rule) -> List<Text> {
@@ -35,6 +47,15 @@ fn sentences_about(name: Str, rule: Rule) -> List<Text> {
         sentences.push(found.explain(member) else panic("it's a member"))
       }
     }
+  }
+
+  // By head, a parent is only named where their portion is divided.
+  var forked = Tree.new(name, can_receive: false)
+  forked.add("Ada", parent: name, can_receive: true)
+  forked.add("Ben", parent: name, can_receive: false)
+  forked.add("Cy", parent: "Ben", can_receive: true)
+  for taker in ["Ada", "Cy"] {
+    sentences.push(shares.distribute(forked, rule).explain(taker) else panic("it's a member"))
   }
 
   for can_receive in [false, true] {
@@ -67,7 +88,7 @@ test "a name changes nothing else in a sentence" (text: Text, rule: Rule) {
 test "no character that's unsafe to print reaches a sentence" {
   for code in 0..=0xffff {
     if Char.of(u32(code)) is some(c) and c.is_unsafe_to_print() {
-      expect_harmless("Zoë{c}李", :by_branch)
+      for rule in Rule.all { expect_harmless("Zoë{c}李", rule) }
     }
   }
 }
