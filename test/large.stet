@@ -43,17 +43,41 @@ fn check_chain(generations: Int) {
   check(found.explain("{generations}")?.count("\n") == generations + 1, "each step is explained")
 }
 
-// Each generation has one taker and one who passes down, so the shares keep halving.
-fn check_comb(generations: Int) {
+// Each generation has one taker and one who passes down, except that both take in the last.
+fn comb(generations: Int) -> Tree {
   var tree = Tree.new("0", can_receive: false)
   for n in 1..=generations {
     tree.add("taker {n}", parent: "{n - 1}", can_receive: true)
     tree.add("{n}", parent: "{n - 1}", can_receive: n == generations)
   }
 
+  tree
+}
+
+// By branch and by generation, a comb's shares keep halving.
+fn check_comb(generations: Int) {
+  tree = comb(generations)
   check_totals(tree, generations + 1)
   last = shares.distribute(tree, :by_branch).share_of("{generations}")
   check(last?.denominator == Nat.from_u64(2).pow(generations), "the smallest share is exact")
+}
+
+// By head, each of a comb's branches has a different count. Finding them should take about a
+// second, and would take many minutes if each taker were counted once for every ancestor.
+fn check_comb_by_head(generations: Int) {
+  tree = comb(generations)
+  start = Clock.monotonic()
+  found = shares.distribute(tree, :by_head)
+  check(Clock.monotonic() - start < 60s, "distributing by head takes under a minute")
+
+  takers = generations + 1
+  path = found.path_of("{generations}") else panic("expected that the last member takes")
+  check(path.size == generations + 1, "the path is complete")
+  for n, step in path {
+    check(step.portion == Fraction.of(takers - n, takers), "each step has its branch's total")
+  }
+
+  check(found.explain("{generations}")?.count(" takers below ") == generations, "each step divides")
 }
 
 // The root takes, so everyone else is told so in one short sentence. That should take about a
@@ -73,5 +97,6 @@ fn main() {
   check_wide(1415)  // About a million recipients.
   check_chain(1_000_000)
   check_comb(10_000)
+  check_comb_by_head(1_000_000)
   check_closed_chain(1_000_000)
 }

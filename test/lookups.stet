@@ -54,6 +54,7 @@ fn main() {
   for recipients in Recipients.all {
     look_everyone_up(:line, recipients, :by_branch)
     look_everyone_up(:fan, recipients, :by_head)
+    look_everyone_up(:two_lines, recipients, :by_head)
     look_everyone_up(:two_lines, recipients, :by_generation)
   }
 }

@@ -180,6 +180,37 @@ fn expect_true_path(root: Person, rule: Rule, share: Share, path: [Step]) {
   expect path.last()?.portion == share.fraction
 }
 
+fn total_of(fractions: [Fraction]) -> Fraction {
+  var total = Fraction.zero()
+  for fraction in fractions { total = total.add(fraction) }
+  total
+}
+
+// Lays all the takers' paths side by side, as heirs who compare theirs would.
+fn expect_paths_add_up(root: Person, distribution: Distribution) {
+  paid = Map.of(distribution.shares, share => (share.recipient, share.fraction))
+  var generations = List<Map<Text, Fraction>>()
+  for taker, _ in paid {
+    path = distribution.path_of(taker) else panic("a taker has a path")
+    generations.grow_to(path.size, Map())
+    for index, step in path {
+      expect generations[index].get_or_insert(step.name, step.portion) == step.portion
+    }
+  }
+
+  var taken_earlier = List<Fraction>()
+  for shown in generations {
+    expect total_of(shown.values() + taken_earlier) == Fraction.one()
+    for name, portion in shown {
+      if paid.get(name) is some(share) { taken_earlier.push(share) }
+      if distribution.rule is :by_head {
+        line = line_down_to(root, name)
+        expect portion == total_of(takers(line[line.size - 1]).map(taker => paid[taker]))
+      }
+    }
+  }
+}
+
 // Looks up every member, the fallback and a stranger.
 fn expect_true_lookups(root: Person, rule: Rule, member_count: Size, distribution: Distribution) {
   for position in 0..member_count {
@@ -254,9 +285,8 @@ fn expect_agreement(rows: [Row]) {
     distribution = shares.distribute(tree, rule)
     found = distribution.shares
     expect found.map(share => share.recipient).sorted() == expected.keys().sorted()
-    var total = Fraction.zero()
-    for share in found { total = total.add(share.fraction) }
-    expect total == Fraction.one()
+    expect total_of(found.map(share => share.fraction)) == Fraction.one()
+    expect_paths_add_up(root, distribution)
 
     compared = shares.compare(tree).rows.map(row => (row.recipient, row.under(rule)))
     expect compared == found.map(share => (share.recipient, share.fraction))
