@@ -3,11 +3,12 @@
 import ./fraction { Fraction, add_up_to_one, bottom_is_common, sum_bottom, sum_in_units }
 import ./standing {
   Standing, are_standings, gets_portion, is_in_branch, passes_down, portion_comes_from_parent,
-  portion_goes_to_successor, root_passes_down, takers, takes,
+  portion_ends_at_taker, portion_goes_to_successor, taker_closes_branch, takers, takes, takes_above,
+  whole_tree_is_a_branch,
 }
 import ./tree { Member, Tree, generation_of, is_tree, parent_of }
 
-part proofs/fairness, proofs/rule, proofs/total
+part proofs/fairness, proofs/heads, proofs/rule, proofs/total
 
 // - By branch, or per stirpes, a portion that can't be taken is split equally among the branches
 //   below it.
@@ -107,10 +108,20 @@ fn count_takers_by_branch(tree: Tree, standings: [Standing]) -> List<Size> {
   claim every head, n in result { n == count_takers_in(tree.members, head) }
 
   var counts = standings.map(standing => Size(if standing is :takes { 1 } else { 0 }))
+  prove every head, n in counts { n == count_joined(tree.members, head, tree.members.size) } by {
+    counting_starts_alone(tree.members, head)
+  }
 
   // Going backward finishes a member's count before it's added to their parent's.
   for position, member in reverse tree.members {
+    invariant are_counted_from(tree.members, counts, position)
+
+    proof counts_join_parent(tree.members, position)
     if member.parent is some(parent) { counts[parent] += counts[position] }
+  }
+
+  prove every head, n in counts { n == count_takers_in(tree.members, head) } by {
+    counting_ends_with_branch(tree.members, head)
   }
 
   counts

@@ -80,7 +80,8 @@ proof fn same_split(plain: [Member], padded: [Member], places: [Int], rule: Rule
     parent = parent_of(plain, position)
     parent_place = places[parent]
     generation = generation_of(plain, position)
-    same_count(places, padded.size, i => takes(plain, i), i => takes(padded, i))
+    same_takers_in(plain, padded, places, position)
+    same_takers_in(plain, padded, places, parent)
     same_count(
       places,
       padded.size,
@@ -100,6 +101,34 @@ proof fn same_split(plain: [Member], padded: [Member], places: [Int], rule: Rule
       i => passes_down(padded, i) and generation_of(padded, i) == generation - 1,
     )
   }
+}
+
+proof fn same_takers_in(plain: [Member], padded: [Member], places: [Int], head: Int) {
+  require is_padded(plain, padded, places), 0 <= head < plain.size
+
+  claim count_takers_in(plain, head) == count_takers_in(padded, places[head])
+
+  head_place = places[head]
+  prove every i, place in places {
+    takes(plain, i) == takes(padded, place)
+      and is_in_branch(plain, i, head) == is_in_branch(padded, place, head_place)
+  } by {
+    same_standing(plain, padded, places, i)
+    same_branch(plain, padded, places, i, head)
+  }
+
+  prove every place in 0..padded.size {
+    if takes(padded, place) { places.has(place) }
+  } by {
+    padding_gets_nothing(plain, padded, places, place)
+  }
+
+  same_count(
+    places,
+    padded.size,
+    i => takes(plain, i) and is_in_branch(plain, i, head),
+    i => takes(padded, i) and is_in_branch(padded, i, head_place),
+  )
 }
 
 proof fn same_standing(plain: [Member], padded: [Member], places: [Int], position: Int) {

@@ -113,17 +113,9 @@ internal proof fn heads_are_even(members: [Member], amounts: [Int], a: Int, b: I
 
   claim at(amounts, a) == at(amounts, b)
 
-  prove every position in 1..members.size {
-    if takes(members, position) {
-      passes_down(members, 0) and at(amounts, parent_of(members, position)) == at(amounts, 0)
-    }
-  } by {
-    root_passes_down(members, position)
-    portion_comes_from_parent(members, position)
-    whole_passes_down(members, amounts, parent_of(members, position))
-  }
-
-  someone_shares_the_split(members, :by_head, a)
+  taker_gets_one_head(members, amounts, a)
+  taker_gets_one_head(members, amounts, b)
+  someone_takes(members, 0)
 }
 
 internal proof fn later_gets_no_more(members: [Member], amounts: [Int], earlier: Int, later: Int) {

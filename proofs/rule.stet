@@ -38,18 +38,24 @@ proof fn pool_is_not_empty(members: [Member], rule: Rule, position: Int) {
 
   parent = parent_of(members, position)
   portion_comes_from_parent(members, position)
+  someone_takes(members, position)
 
-  // The parent is one of those whom the pool counts.
+  // By generation, the parent is one of those whom the pool counts.
   prove range_list(0, members.size)[parent] == parent
 }
 
-// Nothing is ever split zero ways, since a member is among those whom their own split counts.
+// Nothing is ever split zero ways, since a member's split counts either them or a taker below them.
 proof fn someone_shares_the_split(members: [Member], rule: Rule, position: Int) {
-  require 0 <= position < members.size
+  require is_tree(members), 0 <= position < members.size
 
   claim ways_for(members, rule, position) > 0
 
   prove range_list(0, members.size)[position] == position
+
+  if position > 0 {
+    portion_comes_from_parent(members, position)
+    someone_takes(members, parent_of(members, position))
+  }
 }
 
 proof fn ratios_chain(above: Fraction, top: Int, bottom: Int, split: Split, portion: Fraction) {

@@ -59,14 +59,14 @@ internal proof fn portion_goes_to_successor(members: [Member], head: Int) {
   recipient_by_successor(members, head)
 }
 
-internal proof fn root_passes_down(members: [Member], position: Int) {
-  require is_tree(members), 0 < position < members.size
-  decreases position
+internal proof fn taker_closes_branch(members: [Member], head: Int, position: Int) {
+  claim if takes_above(members, head, position) { not gets_portion(members, position) }
+}
 
-  claim if gets_portion(members, position) { passes_down(members, 0) }
+internal proof fn whole_tree_is_a_branch(members: [Member]) {
+  require is_tree(members)
 
-  portion_comes_from_parent(members, position)
-  if parent_of(members, position) > 0 { root_passes_down(members, parent_of(members, position)) }
+  claim every position in 0..members.size { is_in_branch(members, position, 0) }
 }
 
 internal proof fn whole_reaches_root(members: [Member]) {
@@ -74,7 +74,7 @@ internal proof fn whole_reaches_root(members: [Member]) {
 
   claim gets_portion(members, 0) == anyone_can_receive(members)
 
-  prove every position in 0..members.size { is_in_branch(members, position, 0) }
+  whole_tree_is_a_branch(members)
 }
 
 // If anything reaches the member at `end` on a line of descent, all those before them pass it down.

@@ -106,7 +106,7 @@ proof fn amounts_chain(
   claim amount * split.ways == amount_above * split.pooled
 }
 
-// By head, the whole passes down undivided, and each taker has an equal part of it.
+// By head, each taker has an equal part of the whole.
 proof fn heads_get_all(members: [Member], amounts: [Int]) {
   require are_amounts(members, :by_head, amounts)
 
@@ -114,15 +114,12 @@ proof fn heads_get_all(members: [Member], amounts: [Int]) {
 
   heads = count_takers_in(members, 0)
   someone_takes(members, 0)
+  whole_tree_is_a_branch(members)
+  prove heads == range_list(0, members.size).count(i => takes(members, i))
   prove every position in 0..members.size {
     if takes(members, position) { at(amounts, position) * heads == at(amounts, 0) }
   } by {
-    if position == 0 {
-      root_takes_alone(members)
-    } else {
-      portion_comes_from_parent(members, position)
-      whole_passes_down(members, amounts, parent_of(members, position))
-    }
+    taker_gets_one_head(members, amounts, position)
   }
 
   sum_of_equals(
@@ -132,52 +129,6 @@ proof fn heads_get_all(members: [Member], amounts: [Int]) {
     heads,
     at(amounts, 0),
   )
-}
-
-proof fn whole_passes_down(members: [Member], amounts: [Int], position: Int) {
-  require are_amounts(members, :by_head, amounts), 0 <= position < members.size
-  decreases position
-
-  claim if passes_down(members, position) { at(amounts, position) == at(amounts, 0) }
-
-  if position > 0 {
-    portion_comes_from_parent(members, position)
-    whole_passes_down(members, amounts, parent_of(members, position))
-  }
-}
-
-proof fn someone_takes(members: [Member], position: Int) {
-  require is_tree(members), 0 <= position < members.size, gets_portion(members, position)
-  decreases members.size - position
-
-  claim count_takers_in(members, 0) > 0
-
-  if takes(members, position) {
-    prove range_list(0, members.size)[position] == position
-  } else {
-    portion_goes_to_successor(members, position)
-    prove every successor in position + 1..members.size {
-      if gets_portion(members, successor) { count_takers_in(members, 0) > 0 }
-    } by {
-      if gets_portion(members, successor) { someone_takes(members, successor) }
-    }
-  }
-}
-
-proof fn root_takes_alone(members: [Member]) {
-  require is_tree(members)
-
-  claim if takes(members, 0) { count_takers_in(members, 0) == 1 }
-
-  prove every position in 1..members.size {
-    if gets_portion(members, position) { passes_down(members, 0) }
-  } by {
-    root_passes_down(members, position)
-  }
-
-  prove every end in 1..=members.size {
-    if takes(members, 0) { takers(members, end).size == 1 }
-  }
 }
 
 // By branch, each member who passes down has a pool of their own. By generation, they share one.
@@ -368,7 +319,16 @@ internal proof fn generation_is_even(members: [Member], amounts: [Int], a: Int, 
   }
 }
 
-// Facts about sums.
+// Facts about sums and counts.
+
+proof fn count_of_parts(end: Int, whole: fn(Int) -> Bool, a: fn(Int) -> Bool, b: fn(Int) -> Bool) {
+  require every i in 0..end { whole(i) == (a(i) or b(i)) and not (a(i) and b(i)) }
+  decreases end
+
+  claim range_list(0, end).count(whole) == range_list(0, end).count(a) + range_list(0, end).count(b)
+
+  if end > 0 { count_of_parts(end - 1, whole, a, b) }
+}
 
 proof fn sum_of_equals(
   items: [Int],

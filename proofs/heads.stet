@@ -1,0 +1,153 @@
+// Lemmas about the number of takers in a branch, and the amount that the branch gets by head.
+part of rule
+
+// Whether a member is joined to `head`, using only the links that those from position `from` on
+// have to their parents.
+spec fn is_joined(members: [Member], position: Int, head: Int, from: Int) -> Bool {
+  decreases position
+
+  claim if result { head <= position }
+
+  if position == head { return true }
+  parent = parent_of(members, position)
+  position >= from and 0 <= parent < position and is_joined(members, parent, head, from)
+}
+
+spec fn count_joined(members: [Member], head: Int, from: Int) -> Int {
+  range_list(0, members.size).count(i => takes(members, i) and is_joined(members, i, head, from))
+}
+
+// The counts, once those from position `from` on have added theirs to their parents'.
+spec fn are_counted_from(members: [Member], counts: [Size], from: Int) -> Bool {
+  counts.size == members.size and every head, n in counts { n == count_joined(members, head, from) }
+}
+
+proof fn counting_starts_alone(members: [Member], head: Int) {
+  require 0 <= head < members.size
+
+  claim count_joined(members, head, members.size) == if takes(members, head) { 1 } else { 0 }
+
+  count_differs_at(
+    range_list(0, members.size),
+    head,
+    i => takes(members, i) and is_joined(members, i, head, members.size),
+    _ => false,
+  )
+}
+
+proof fn counts_join_parent(members: [Member], next: Int) {
+  require is_tree(members), 0 <= next < members.size
+
+  claim every head in 0..members.size {
+    count_joined(members, head, next)
+      == count_joined(members, head, next + 1)
+        + if head == parent_of(members, next) { count_joined(members, next, next + 1) } else { 0 }
+  } by {
+    prove every i in 0..members.size { joins_once(members, i, head, next) } by {
+      member_joins_parent(members, i, head, next)
+    }
+
+    count_of_parts(
+      members.size,
+      i => takes(members, i) and is_joined(members, i, head, next),
+      i => takes(members, i) and is_joined(members, i, head, next + 1),
+      i => head == parent_of(members, next)
+        and takes(members, i)
+        and is_joined(members, i, next, next + 1),
+    )
+  }
+}
+
+// With the link from `next`, a member is joined either as before or through that link, never both.
+spec fn joins_once(members: [Member], position: Int, head: Int, next: Int) -> Bool {
+  before = is_joined(members, position, head, next + 1)
+  through = head == parent_of(members, next) and is_joined(members, position, next, next + 1)
+  is_joined(members, position, head, next) == (before or through) and not (before and through)
+}
+
+proof fn member_joins_parent(members: [Member], position: Int, head: Int, next: Int) {
+  require is_tree(members), 0 <= next < members.size, 0 <= position < members.size, head >= 0
+  decreases position
+
+  claim joins_once(members, position, head, next)
+
+  if position > 0 {
+    member_joins_parent(members, parent_of(members, position), head, next)
+  }
+}
+
+proof fn counting_ends_with_branch(members: [Member], head: Int) {
+  claim count_joined(members, head, 0) == count_takers_in(members, head)
+
+  prove every i in 0..members.size {
+    is_joined(members, i, head, 0) == is_in_branch(members, i, head)
+  } by {
+    all_links_make_branch(members, i, head)
+  }
+}
+
+proof fn all_links_make_branch(members: [Member], position: Int, head: Int) {
+  decreases position
+
+  claim is_joined(members, position, head, 0) == is_in_branch(members, position, head)
+
+  parent = parent_of(members, position)
+  if 0 <= parent < position { all_links_make_branch(members, parent, head) }
+}
+
+proof fn someone_takes(members: [Member], head: Int) {
+  require is_tree(members), 0 <= head < members.size
+
+  claim if gets_portion(members, head) { count_takers_in(members, head) > 0 }
+
+  if gets_portion(members, head) { portion_ends_at_taker(members, head) }
+}
+
+proof fn taker_counts_alone(members: [Member], taker: Int) {
+  require 0 <= taker < members.size, takes(members, taker)
+
+  claim count_takers_in(members, taker) == 1
+
+  prove every i in 0..members.size {
+    not (takes_above(members, taker, i) and takes(members, i))
+  } by {
+    taker_closes_branch(members, taker, i)
+  }
+
+  count_differs_at(
+    range_list(0, members.size),
+    taker,
+    i => takes(members, i) and is_in_branch(members, i, taker),
+    _ => false,
+  )
+}
+
+// A member's amount is to the whole as their branch's takers are to all takers, since the counts in
+// between cancel.
+proof fn amount_follows_heads(members: [Member], amounts: [Int], position: Int) {
+  require are_amounts(members, :by_head, amounts)
+  require 0 <= position < members.size, gets_portion(members, position)
+  decreases position
+
+  claim at(amounts, position) * count_takers_in(members, 0)
+    == at(amounts, 0) * count_takers_in(members, position)
+
+  if position > 0 {
+    parent = parent_of(members, position)
+    portion_comes_from_parent(members, position)
+    amount_follows_heads(members, amounts, parent)
+    someone_takes(members, parent)
+    prove is_split(members, :by_head, amounts, position)
+    prove at(amounts, position) * count_takers_in(members, parent)
+      == at(amounts, parent) * count_takers_in(members, position)
+  }
+}
+
+proof fn taker_gets_one_head(members: [Member], amounts: [Int], taker: Int) {
+  require are_amounts(members, :by_head, amounts), 0 <= taker < members.size, takes(members, taker)
+
+  claim at(amounts, taker) * count_takers_in(members, 0) == at(amounts, 0)
+
+  amount_follows_heads(members, amounts, taker)
+  taker_counts_alone(members, taker)
+}
