@@ -65,6 +65,10 @@ fn Distribution.path_to(self, recipient: Size) -> List<Step> {
     prove @tree.position_of(path[index - 1].name) == line[index - 1]
   }
 
+  prove every index, step in path { @has_own_portion(step) } by {
+    prove @tree.position_of(step.name) == line[index]
+  }
+
   prove is_due(path[path.size - 1].portion, @tree.members, @rule, recipient) by {
     portion_is_due(@tree.members, @rule, @splits, @portions, recipient)
   }
@@ -72,7 +76,32 @@ fn Distribution.path_to(self, recipient: Size) -> List<Step> {
   path
 }
 
+// By head, the portion that anyone's path shows for a member is the total of the shares in that
+// member's branch.
+pub proof fn by_head_shows_branch_totals(
+  distribution: Distribution,
+  name: Str,
+  head: Int,
+  portion: Fraction,
+) {
+  require distribution.rule is :by_head, distribution.path_shows(name, head, portion)
+
+  spec paid = distribution.paid_in_branch(head)
+
+  claim portion.is_ratio(sum_top(paid), sum_bottom(paid))
+
+  distribution.shown_is_reached(name, head, portion)
+  distribution.branch_is_paid_its_portion(head)
+}
+
 // The claims are written in terms of these definitions, which are never compiled.
+
+// Whether the path of `name` has a step with this portion for the member at `position`.
+spec fn Distribution.path_shows(self, name: Str, position: Int, portion: Fraction) -> Bool {
+  @path_of(name) is some(path) and any step in path {
+    @tree.position_of(step.name) is some(found) and found == position and step.portion == portion
+  }
+}
 
 // A path starts at the root with the whole, and goes from parent to successor. Each step's
 // head counts and arithmetic are right, and the last step is the recipient's, with the share that
@@ -83,6 +112,7 @@ spec fn Distribution.is_path_to(self, path: [Step], recipient: Size) -> Bool {
   @tree.position_of(first.name) == 0
     and first.is_whole()
     and (every index in 1..path.size { @is_next_step(path[index - 1], path[index]) })
+    and (every step in path { @has_own_portion(step) })
     and @tree.position_of(last.name) == recipient
     and is_due(last.portion, @tree.members, @rule, recipient)
 }
@@ -94,6 +124,12 @@ spec fn Distribution.is_next_step(self, above: Step, step: Step) -> Bool {
     and @has_head_counts(step, position)
     and step.ways > 0
     and step.portion.is_ratio(above.portion.top() * step.pooled, above.portion.bottom() * step.ways)
+}
+
+spec fn Distribution.has_own_portion(self, step: Step) -> Bool {
+  @tree.position_of(step.name) is some(position)
+    and gets_portion(@tree.members, position)
+    and step.portion == @portions[position]
 }
 
 spec fn Step.is_whole(self) -> Bool { @pooled == 1 and @ways == 1 and @portion.is_ratio(1, 1) }

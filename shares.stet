@@ -4,8 +4,8 @@ pub module
 
 import unicode
 import ./fraction {
-  add_up_to_one, equal_values_are_equal_fractions, have_equal_sums, one_is_largest, sum_bottom,
-  sum_in_units, sum_top, units_keep_order,
+  add_up_to_one, equal_ratios_agree, equal_values_are_equal_fractions, have_equal_sums,
+  one_is_largest, sum_bottom, sum_in_units, sum_top, units_keep_order,
 }
 import ./names { printable }
 import ./rule {
@@ -19,10 +19,11 @@ import ./standing {
   ancestor_can_receive, anyone_can_receive, are_standings, are_takers_above, branch_has_recipient,
   find_standings, find_takers_above, gets_portion, is_in_branch, line_passes_down, passes_down,
   portion_comes_through_head, portion_ends_at_taker, takers, takes, takes_above, whole_reaches_root,
+  whole_tree_is_a_branch,
 }
 import ./tree { Member, generation_of, is_line_to, is_tree, parent_of }
 
-part comparison, explanations, fairness, paths, proofs/amounts, proofs/empty_branches
+part comparison, explanations, fairness, paths, proofs/amounts, proofs/empty_branches, proofs/paths
 
 pub type Fraction = fraction.Fraction
 pub type Rule = rule.Rule

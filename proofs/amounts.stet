@@ -48,7 +48,9 @@ proof fn Distribution.shares_compare_as_amounts(self, a: Share, b: Share) {
 }
 
 proof fn Distribution.branch_is_paid_its_amount(self, head: Int) {
-  require @rule is :by_branch, 0 < head < @tree.members.size, @paid_in_branch(head).size > 0
+  require @rule is not :by_generation,
+    0 <= head < @tree.members.size,
+    @paid_in_branch(head).size > 0
 
   spec paid = @paid_in_branch(head)
 
@@ -66,10 +68,34 @@ proof fn Distribution.branch_is_paid_its_amount(self, head: Int) {
   sum_in_units(paid, @scale())
   @paid_is_taken(i => is_in_branch(members, i, head))
   prove paid.sum(fraction => fraction.units(@scale())) == taken_in_branch(members, @amounts(), head)
-  branch_takes_its_amount(members, @amounts(), head)
+  branch_takes_its_amount(members, @rule, @amounts(), head)
 
   // Without this, the proof takes a long search.
   prove paid.sum(fraction => fraction.units(@scale())) == at(@amounts(), head)
+}
+
+proof fn Distribution.branch_is_paid_its_portion(self, head: Int) {
+  require @rule is not :by_generation, 0 <= head < @tree.members.size
+  require gets_portion(@tree.members, head)
+
+  spec paid = @paid_in_branch(head)
+
+  claim @portions[head].is_ratio(sum_top(paid), sum_bottom(paid))
+
+  members = @tree.members
+  whole_tree_is_a_branch(members)
+  portion_comes_through_head(members, head, 0)
+  whole_reaches_root(members)
+  @branch_is_paid_if_reached(head)
+  @branch_is_paid_its_amount(head)
+  portions_are_amounts(members, @rule, @splits, @portions)
+  equal_ratios_agree(
+    @portions[head],
+    at(@amounts(), head),
+    @scale(),
+    sum_top(paid),
+    sum_bottom(paid),
+  )
 }
 
 proof fn Distribution.paid_from_is_taken(self, generation: Int) {

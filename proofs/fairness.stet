@@ -21,9 +21,27 @@ internal spec fn taken_in_branch(members: [Member], amounts: [Int], head: Int) -
     .sum(i => if takes(members, i) { amount_in_branch(members, amounts, head, i) } else { 0 })
 }
 
-// By branch, all that reaches a branch's head is taken within that branch, since each of its pools
-// balances.
-internal proof fn branch_takes_its_amount(members: [Member], amounts: [Int], head: Int) {
+// By branch and by head, all that reaches a branch's head is taken within that branch.
+internal proof fn branch_takes_its_amount(
+  members: [Member],
+  rule: Rule,
+  amounts: [Int],
+  head: Int,
+) {
+  require rule is not :by_generation, are_amounts(members, rule, amounts)
+  require 0 <= head < members.size, gets_portion(members, head)
+
+  claim taken_in_branch(members, amounts, head) == at(amounts, head)
+
+  if rule is :by_head {
+    heads_get_branch(members, amounts, head)
+  } else {
+    pools_pay_branch(members, amounts, head)
+  }
+}
+
+// By branch, each of the pools within a branch balances.
+proof fn pools_pay_branch(members: [Member], amounts: [Int], head: Int) {
   require are_amounts(members, :by_branch, amounts), 0 <= head < members.size
   require gets_portion(members, head)
 

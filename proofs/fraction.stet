@@ -49,3 +49,15 @@ internal proof fn units_keep_order(a: Fraction, b: Fraction, first: Int, second:
 
   equal_values_are_equal_fractions(a, b)
 }
+
+internal proof fn equal_ratios_agree(
+  fraction: Fraction,
+  units: Int,
+  scale: Int,
+  top: Int,
+  bottom: Int,
+) {
+  require fraction.is_ratio(units, scale), top * scale == units * bottom, scale > 0
+
+  claim fraction.is_ratio(top, bottom)
+}

@@ -151,3 +151,34 @@ proof fn taker_gets_one_head(members: [Member], amounts: [Int], taker: Int) {
   amount_follows_heads(members, amounts, taker)
   taker_counts_alone(members, taker)
 }
+
+proof fn heads_get_branch(members: [Member], amounts: [Int], head: Int) {
+  require are_amounts(members, :by_head, amounts)
+  require 0 <= head < members.size, gets_portion(members, head)
+
+  claim taken_in_branch(members, amounts, head) == at(amounts, head)
+
+  heads = count_takers_in(members, 0)
+  someone_takes(members, 0)
+  amount_follows_heads(members, amounts, head)
+  prove every position in 0..members.size {
+    if takes(members, position) { at(amounts, position) * heads == at(amounts, 0) }
+  } by {
+    taker_gets_one_head(members, amounts, position)
+  }
+
+  sum_of_equals(
+    range_list(0, members.size),
+    i => takes(members, i) and is_in_branch(members, i, head),
+    i => at(amounts, i),
+    heads,
+    at(amounts, 0),
+  )
+  prove taken_in_branch(members, amounts, head)
+    == range_list(0, members.size)
+      .sum(i => if takes(members, i) and is_in_branch(members, i, head) {
+        at(amounts, i)
+      } else {
+        0
+      })
+}

@@ -106,29 +106,14 @@ proof fn amounts_chain(
   claim amount * split.ways == amount_above * split.pooled
 }
 
-// By head, each taker has an equal part of the whole.
+// By head, each branch takes its amount, and the root's branch is everyone.
 proof fn heads_get_all(members: [Member], amounts: [Int]) {
   require are_amounts(members, :by_head, amounts)
 
   claim taken(members, amounts) == at(amounts, 0)
 
-  heads = count_takers_in(members, 0)
-  someone_takes(members, 0)
   whole_tree_is_a_branch(members)
-  prove heads == range_list(0, members.size).count(i => takes(members, i))
-  prove every position in 0..members.size {
-    if takes(members, position) { at(amounts, position) * heads == at(amounts, 0) }
-  } by {
-    taker_gets_one_head(members, amounts, position)
-  }
-
-  sum_of_equals(
-    range_list(0, members.size),
-    i => takes(members, i),
-    i => at(amounts, i),
-    heads,
-    at(amounts, 0),
-  )
+  heads_get_branch(members, amounts, 0)
 }
 
 // By branch, each member who passes down has a pool of their own. By generation, they share one.
