@@ -94,6 +94,35 @@ pub proof fn by_head_shows_branch_totals(
   distribution.branch_is_paid_its_portion(head)
 }
 
+// Under every rule, the portions that are shown for a generation's members, each counted once, and
+// the shares of the earlier generations add up to one. A fallback comes before every generation.
+pub proof fn each_generation_shows_the_whole(distribution: Distribution, generation: Int) {
+  require generation >= 0
+
+  claim add_up_to_one(distribution.shown_in(generation) + distribution.paid_before(generation))
+
+  if anyone_can_receive(distribution.tree.members) {
+    distribution.takers_show_the_whole(generation)
+  } else {
+    distribution.fallback_shows_nobody(generation)
+  }
+}
+
+// That sum leaves out nothing that a path shows, and two paths never differ about a member.
+pub proof fn all_that_is_shown_is_counted(
+  distribution: Distribution,
+  name: Str,
+  position: Int,
+  portion: Fraction,
+) {
+  require distribution.path_shows(name, position, portion)
+
+  claim distribution.is_shown(position) and portion == distribution.portion_at(position)
+
+  distribution.shown_is_reached(name, position, portion)
+  distribution.reached_is_shown(position)
+}
+
 // The claims are written in terms of these definitions, which are never compiled.
 
 // Whether the path of `name` has a step with this portion for the member at `position`.
@@ -101,6 +130,28 @@ spec fn Distribution.path_shows(self, name: Str, position: Int, portion: Fractio
   @path_of(name) is some(path) and any step in path {
     @tree.position_of(step.name) is some(found) and found == position and step.portion == portion
   }
+}
+
+spec fn Distribution.portion_at(self, position: Int) -> Fraction {
+  @portions.get(position) else Fraction.zero()
+}
+
+spec fn Distribution.is_shown(self, position: Int) -> Bool {
+  opaque
+
+  any member in @tree.members { @path_shows(member.name, position, @portion_at(position)) }
+}
+
+spec fn Distribution.shown_in(self, generation: Int) -> [Fraction] {
+  range_list(0, @tree.members.size)
+    .filter(
+      position => generation_of(@tree.members, position) == generation and @is_shown(position)
+    )
+    .map(position => @portion_at(position))
+}
+
+spec fn Distribution.paid_before(self, generation: Int) -> [Fraction] {
+  @shares.filter(share => @generation_for(share) < generation).map(share => share.fraction)
 }
 
 // A path starts at the root with the whole, and goes from parent to successor. Each step's

@@ -3,12 +3,12 @@
 import ./fraction { Fraction, add_up_to_one, bottom_is_common, sum_bottom, sum_in_units }
 import ./standing {
   Standing, are_standings, gets_portion, is_in_branch, passes_down, portion_comes_from_parent,
-  portion_ends_at_taker, portion_goes_to_successor, taker_closes_branch, takers, takes, takes_above,
-  whole_tree_is_a_branch,
+  portion_comes_through_head, portion_ends_at_taker, portion_goes_to_successor, taker_closes_branch,
+  takers, takes, takes_above, whole_tree_is_a_branch,
 }
 import ./tree { Member, Tree, generation_of, is_tree, parent_of }
 
-part proofs/fairness, proofs/heads, proofs/rule, proofs/total
+part proofs/fairness, proofs/generations, proofs/heads, proofs/rule, proofs/total
 
 // - By branch, or per stirpes, a portion that can't be taken is split equally among the branches
 //   below it.

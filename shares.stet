@@ -4,16 +4,18 @@ pub module
 
 import unicode
 import ./fraction {
-  add_up_to_one, equal_ratios_agree, equal_values_are_equal_fractions, have_equal_sums,
-  one_is_largest, sum_bottom, sum_in_units, sum_top, units_keep_order,
+  add_up_to_one, come_to_units, equal_ratios_agree, equal_values_are_equal_fractions,
+  have_equal_sums, one_is_largest, sum_bottom, sum_in_units, sum_top, units_keep_order,
+  units_make_one,
 }
 import ./names { printable }
 import ./rule {
   Split, amounts_of, are_amounts, are_portions, are_splits, at, branch_takes_its_amount,
   count_passing_in, count_reached_in, count_reached_successors, count_takers_in, due_bottom,
-  due_top, find_portions, find_splits, follows, generation_is_even, heads_are_even, is_due,
-  later_gets_no_more, portion_is_due, pooled_for, portions_are_amounts, rest_is_divided_evenly,
-  siblings_are_even, sums_match, taken_from, taken_in_branch, takers_get_the_whole, ways_for,
+  due_top, find_portions, find_splits, follows, generation_gets_what_is_left, generation_is_even,
+  heads_are_even, is_due, later_gets_no_more, portion_is_due, pooled_for, portions_are_amounts,
+  reaching, rest_is_divided_evenly, siblings_are_even, sums_match, taken_before, taken_from,
+  taken_in_branch, takers_get_the_whole, ways_for,
 }
 import ./standing {
   ancestor_can_receive, anyone_can_receive, are_standings, are_takers_above, branch_has_recipient,

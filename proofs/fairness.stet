@@ -167,7 +167,7 @@ internal spec fn taken_from(members: [Member], amounts: [Int], generation: Int, 
   })
 }
 
-spec fn reaching(members: [Member], amounts: [Int], generation: Int, end: Int) -> Int {
+internal spec fn reaching(members: [Member], amounts: [Int], generation: Int, end: Int) -> Int {
   range_list(0, end)
     .sum(i => if is_reached_in(members, generation, i) { at(amounts, i) } else { 0 })
 }

@@ -61,3 +61,33 @@ internal proof fn equal_ratios_agree(
 
   claim fraction.is_ratio(top, bottom)
 }
+
+// Whether the fractions add up to `total` over the denominator `scale`.
+internal spec fn come_to_units(fractions: [Fraction], total: Int, scale: Int) -> Bool {
+  sum_top(fractions) * scale == total * sum_bottom(fractions)
+}
+
+internal proof fn units_make_one(
+  left: [Fraction],
+  right: [Fraction],
+  first: Int,
+  second: Int,
+  scale: Int,
+) {
+  require come_to_units(left, first, scale), come_to_units(right, second, scale)
+  require first + second == scale, scale > 0
+
+  claim add_up_to_one(left + right)
+
+  sums_join(left, right)
+}
+
+proof fn sums_join(left: [Fraction], right: [Fraction]) {
+  decreases right.size
+
+  claim sum_bottom(left + right) == sum_bottom(left) * sum_bottom(right)
+  claim sum_top(left + right)
+    == sum_top(left) * sum_bottom(right) + sum_top(right) * sum_bottom(left)
+
+  if right.size > 0 { sums_join(left, right[..right.size - 1]) }
+}
