@@ -120,7 +120,6 @@ pub proof fn all_that_is_shown_is_counted(
   claim distribution.is_shown(position) and portion == distribution.portion_at(position)
 
   distribution.shown_is_reached(name, position, portion)
-  distribution.reached_is_shown(position)
 }
 
 // The claims are written in terms of these definitions, which are never compiled.

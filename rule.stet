@@ -3,8 +3,8 @@
 import ./fraction { Fraction, add_up_to_one, bottom_is_common, sum_bottom, sum_in_units }
 import ./standing {
   Standing, are_standings, gets_portion, is_in_branch, passes_down, portion_comes_from_parent,
-  portion_comes_through_head, portion_ends_at_taker, portion_goes_to_successor, taker_closes_branch,
-  takers, takes, takes_above, whole_tree_is_a_branch,
+  portion_comes_through_head, portion_ends_at_taker, portion_goes_to_successor, takers, takes,
+  whole_tree_is_a_branch,
 }
 import ./tree { Member, Tree, generation_of, is_tree, parent_of }
 
@@ -108,9 +108,6 @@ fn count_takers_by_branch(tree: Tree, standings: [Standing]) -> List<Size> {
   claim every head, n in result { n == count_takers_in(tree.members, head) }
 
   var counts = standings.map(standing => Size(if standing is :takes { 1 } else { 0 }))
-  prove every head, n in counts { n == count_joined(tree.members, head, tree.members.size) } by {
-    counting_starts_alone(tree.members, head)
-  }
 
   // Going backward finishes a member's count before it's added to their parent's.
   for position, member in reverse tree.members {

@@ -21,7 +21,6 @@ import ./standing {
   ancestor_can_receive, anyone_can_receive, are_standings, are_takers_above, branch_has_recipient,
   find_standings, find_takers_above, gets_portion, is_in_branch, line_passes_down, passes_down,
   portion_comes_through_head, portion_ends_at_taker, takers, takes, takes_above, whole_reaches_root,
-  whole_tree_is_a_branch,
 }
 import ./tree { Member, generation_of, is_line_to, is_tree, parent_of }
 

@@ -83,9 +83,6 @@ proof fn Distribution.branch_is_paid_its_portion(self, head: Int) {
   claim @portions[head].is_ratio(sum_top(paid), sum_bottom(paid))
 
   members = @tree.members
-  whole_tree_is_a_branch(members)
-  portion_comes_through_head(members, head, 0)
-  whole_reaches_root(members)
   @branch_is_paid_if_reached(head)
   @branch_is_paid_its_amount(head)
   portions_are_amounts(members, @rule, @splits, @portions)

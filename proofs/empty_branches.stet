@@ -66,7 +66,6 @@ proof fn same_split(plain: [Member], padded: [Member], places: [Int], rule: Rule
     standing.standing_of(plain, i) == standing.standing_of(padded, place)
       and generation_of(plain, i) == generation_of(padded, place)
   } by {
-    same_standing(plain, padded, places, i)
     same_generation(plain, padded, places, i)
   }
 
@@ -81,7 +80,7 @@ proof fn same_split(plain: [Member], padded: [Member], places: [Int], rule: Rule
     parent_place = places[parent]
     generation = generation_of(plain, position)
     same_takers_in(plain, padded, places, position)
-    same_takers_in(plain, padded, places, parent)
+    same_takers_in(plain, padded, places, parent)  // By head, this count is the split's `ways`.
     same_count(
       places,
       padded.size,
@@ -114,13 +113,6 @@ proof fn same_takers_in(plain: [Member], padded: [Member], places: [Int], head: 
       and is_in_branch(plain, i, head) == is_in_branch(padded, place, head_place)
   } by {
     same_standing(plain, padded, places, i)
-    same_branch(plain, padded, places, i, head)
-  }
-
-  prove every place in 0..padded.size {
-    if takes(padded, place) { places.has(place) }
-  } by {
-    padding_gets_nothing(plain, padded, places, place)
   }
 
   same_count(

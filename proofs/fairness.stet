@@ -132,7 +132,7 @@ internal proof fn heads_are_even(members: [Member], amounts: [Int], a: Int, b: I
   claim at(amounts, a) == at(amounts, b)
 
   taker_gets_one_head(members, amounts, a)
-  taker_gets_one_head(members, amounts, b)
+  taker_gets_one_head(members, amounts, b)  // So both have the whole over the number of takers.
   someone_takes(members, 0)
 }
 

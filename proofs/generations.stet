@@ -121,8 +121,6 @@ proof fn branch_takes_its_part(
 
   if is_reached_in(members, generation, head) {
     branch_takes_its_amount(members, rule, amounts, head)
-    prove taken_through(members, amounts, generation, head)
-      == taken_in_branch(members, amounts, head)
   }
 }
 

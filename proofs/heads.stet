@@ -22,19 +22,6 @@ spec fn are_counted_from(members: [Member], counts: [Size], from: Int) -> Bool {
   counts.size == members.size and every head, n in counts { n == count_joined(members, head, from) }
 }
 
-proof fn counting_starts_alone(members: [Member], head: Int) {
-  require 0 <= head < members.size
-
-  claim count_joined(members, head, members.size) == if takes(members, head) { 1 } else { 0 }
-
-  count_differs_at(
-    range_list(0, members.size),
-    head,
-    i => takes(members, i) and is_joined(members, i, head, members.size),
-    _ => false,
-  )
-}
-
 proof fn counts_join_parent(members: [Member], next: Int) {
   require is_tree(members), 0 <= next < members.size
 
@@ -46,15 +33,6 @@ proof fn counts_join_parent(members: [Member], next: Int) {
     prove every i in 0..members.size { joins_once(members, i, head, next) } by {
       member_joins_parent(members, i, head, next)
     }
-
-    count_of_parts(
-      members.size,
-      i => takes(members, i) and is_joined(members, i, head, next),
-      i => takes(members, i) and is_joined(members, i, head, next + 1),
-      i => head == parent_of(members, next)
-        and takes(members, i)
-        and is_joined(members, i, next, next + 1),
-    )
   }
 }
 
@@ -81,18 +59,7 @@ proof fn counting_ends_with_branch(members: [Member], head: Int) {
 
   prove every i in 0..members.size {
     is_joined(members, i, head, 0) == is_in_branch(members, i, head)
-  } by {
-    all_links_make_branch(members, i, head)
   }
-}
-
-proof fn all_links_make_branch(members: [Member], position: Int, head: Int) {
-  decreases position
-
-  claim is_joined(members, position, head, 0) == is_in_branch(members, position, head)
-
-  parent = parent_of(members, position)
-  if 0 <= parent < position { all_links_make_branch(members, parent, head) }
 }
 
 proof fn someone_takes(members: [Member], head: Int) {
@@ -107,12 +74,6 @@ proof fn taker_counts_alone(members: [Member], taker: Int) {
   require 0 <= taker < members.size, takes(members, taker)
 
   claim count_takers_in(members, taker) == 1
-
-  prove every i in 0..members.size {
-    not (takes_above(members, taker, i) and takes(members, i))
-  } by {
-    taker_closes_branch(members, taker, i)
-  }
 
   count_differs_at(
     range_list(0, members.size),
@@ -137,9 +98,6 @@ proof fn amount_follows_heads(members: [Member], amounts: [Int], position: Int) 
     portion_comes_from_parent(members, position)
     amount_follows_heads(members, amounts, parent)
     someone_takes(members, parent)
-    prove is_split(members, :by_head, amounts, position)
-    prove at(amounts, position) * count_takers_in(members, parent)
-      == at(amounts, parent) * count_takers_in(members, position)
   }
 }
 

@@ -27,12 +27,6 @@ proof fn Distribution.reached_is_shown(self, head: Int) {
 
       prove @path_shows(members[taker].name, head, @portion_at(head))
     }
-  } else {
-    prove every member in members { not @path_shows(member.name, head, @portion_at(head)) } by {
-      if @path_shows(member.name, head, @portion_at(head)) {
-        @shown_is_reached(member.name, head, @portion_at(head))
-      }
-    }
   }
 }
 
@@ -47,7 +41,6 @@ proof fn Distribution.path_has_ancestor(self, path: [Step], taker: Size, index: 
   }
 
   if index > 0 and @tree.position_of(path[index].name) is some(position) and position != head {
-    prove @is_next_step(path[index - 1], path[index])
     @path_has_ancestor(path, taker, index - 1, head)
   }
 }
@@ -125,7 +118,5 @@ proof fn Distribution.fallback_shows_nobody(self, generation: Int) {
   claim @shown_in(generation).size == 0
   claim @paid_before(generation) is [only] and only.is_ratio(1, 1)
 
-  prove every position in 0..@tree.members.size { not @is_shown(position) } by {
-    @reached_is_shown(position)
-  }
+  prove every position in 0..@tree.members.size { not @is_shown(position) }
 }

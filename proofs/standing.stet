@@ -59,10 +59,6 @@ internal proof fn portion_goes_to_successor(members: [Member], head: Int) {
   recipient_by_successor(members, head)
 }
 
-internal proof fn taker_closes_branch(members: [Member], head: Int, position: Int) {
-  claim if takes_above(members, head, position) { not gets_portion(members, position) }
-}
-
 internal proof fn whole_tree_is_a_branch(members: [Member]) {
   require is_tree(members)
 
@@ -120,8 +116,6 @@ internal proof fn portion_ends_at_taker(members: [Member], head: Int) {
       portion_ends_at_taker(members, successor)
       prove every position in 0..members.size {
         if is_in_branch(members, position, successor) { is_in_branch(members, position, head) }
-      } by {
-        branch_by_successor(members, position, head)
       }
     }
   }

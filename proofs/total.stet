@@ -304,16 +304,7 @@ internal proof fn generation_is_even(members: [Member], amounts: [Int], a: Int, 
   }
 }
 
-// Facts about sums and counts.
-
-proof fn count_of_parts(end: Int, whole: fn(Int) -> Bool, a: fn(Int) -> Bool, b: fn(Int) -> Bool) {
-  require every i in 0..end { whole(i) == (a(i) or b(i)) and not (a(i) and b(i)) }
-  decreases end
-
-  claim range_list(0, end).count(whole) == range_list(0, end).count(a) + range_list(0, end).count(b)
-
-  if end > 0 { count_of_parts(end - 1, whole, a, b) }
-}
+// Facts about sums.
 
 proof fn sum_of_equals(
   items: [Int],
