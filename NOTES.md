@@ -29,6 +29,19 @@ None.
 14. Under every rule, the paths never show more than there is. In any generation, the portions shown
     for its members, each counted once, and the shares taken in earlier generations add up to
     exactly one. If the fallback receives, no member is shown, and its share is that one.
+15. Every payment is handed out exactly, only to those with a share, and nobody's part of it is ever
+    negative.
+16. After paying once, and after every payment into an account, what each recipient has been paid in
+    all is less than one unit from their exact due.
+17. Paying once rounds each due down. The units left over go one each to those who lost most by
+    that, and in a tie, to whoever is listed first.
+18. An account first brings everyone up to their due on the new total, rounded down. The units left
+    over go one each to those still below their due: first whoever's next unit falls due at the
+    lowest whole total, then whoever is further below, and then whoever is listed first.
+19. An amount or a running total outside 0 to 10^18, or decimal places outside 0 to 18, is refused
+    with the reason, and never with a panic. A refusal changes nothing.
+20. A million recipients are paid in seconds. Neither a large amount nor a long history makes a
+    payment noticeably slower.
 
 ## Other rules
 - By head doesn't count someone whose ancestor can receive.
@@ -47,3 +60,8 @@ None.
   package prints one, a character that's unsafe to print becomes U+FFFD, and the invisible marks
   U+200E, U+200F and U+061C are left out. So two names can print alike.
 - A distribution is of the tree as it was. Changing the tree afterward doesn't affect it.
+- Decimal places out of range are refused whoever is asked about, even someone with no share, or a
+  name that isn't known.
+- A payment into an account that's itself out of range is refused for that reason, even if it would
+  also take the total past 10^18.
+- When a next unit falls due is compared exactly, even if that's at a total past 10^18.
