@@ -122,7 +122,7 @@ fn common_divisor(a: Nat, b: Nat) -> Nat {
   larger
 }
 
-fn divide(dividend: Nat, divisor: Nat) -> big.NatDivision {
+internal fn divide(dividend: Nat, divisor: Nat) -> big.NatDivision {
   proved require divisor.value() > 0
 
   dividend.div_rem(divisor) else panic("the divisor isn't zero")

@@ -9,6 +9,7 @@ import ./fraction {
   units_make_one,
 }
 import ./names { printable }
+import ./rounding { Amount, round_once }
 import ./rule {
   Split, amounts_of, are_amounts, are_portions, are_splits, at, branch_takes_its_amount,
   count_passing_in, count_reached_in, count_reached_successors, count_takers_in, due_bottom,
@@ -24,7 +25,14 @@ import ./standing {
 }
 import ./tree { Member, generation_of, is_line_to, is_tree, parent_of }
 
-part comparison, explanations, fairness, paths, proofs/amounts, proofs/empty_branches, proofs/paths
+part comparison
+part explanations
+part fairness
+part paths
+part payments
+part proofs/amounts
+part proofs/empty_branches
+part proofs/paths
 
 pub type Fraction = fraction.Fraction
 pub type Rule = rule.Rule

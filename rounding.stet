@@ -1,0 +1,47 @@
+// Turns exact shares of an amount into whole units. Each function takes shares that add up to one,
+// and knows a recipient by the index of theirs.
+import big { Nat }
+import ./fraction { Fraction, divide }
+
+internal type Amount = Int where 0 <= it <= 1_000_000_000_000_000_000
+
+// Rounds each due down, and gives the units left over to those who lost most by that.
+internal fn round_once(shares: [Fraction], total: Amount) -> List<Amount> {
+  dues = shares.map(share => due_on(total, share))
+  var amounts = dues.map(due => due.units)
+  var line = below_their_dues(dues, amounts)
+  line.sort_with((a, b) => dues[a].loses_more_than(dues[b]))
+  hand_out_rest(edit amounts, total, line)
+  amounts
+}
+
+// An exact share of a total, which is `units` and `remainder / denominator` of one more.
+type Due { units: Amount, remainder: Nat, denominator: Nat }
+
+fn due_on(total: Amount, share: Fraction) -> Due {
+  big.NatDivision { quotient, remainder } =
+    divide(share.numerator.mul(Nat.from_u64(u64(total))), share.denominator)
+  units = quotient.to_u64() else panic("no share is more than the whole")
+  Due { units: Int(units), remainder, denominator: share.denominator }
+}
+
+// Whether rounding down takes more from this due than from the other.
+fn Due.loses_more_than(self, other: Due) -> Bool {
+  @remainder.mul(other.denominator).compare(other.remainder.mul(@denominator)) > 0
+}
+
+// Returns, in order, those whose amount is their due rounded down, and less than their exact due.
+fn below_their_dues(dues: [Due], amounts: [Amount]) -> List<Size> {
+  var line = List<Size>()
+  for index, due in dues {
+    if amounts[index] == due.units and not due.remainder.is_zero() { line.push(index) }
+  }
+
+  line
+}
+
+// Gives one unit each to those at the front of the line, until the amounts come to the total.
+fn hand_out_rest(edit amounts: List<Amount>, total: Amount, line: [Size]) {
+  left_over = total - amounts.sum()
+  for index in line[..left_over] { amounts[index] += 1 }
+}
