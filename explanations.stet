@@ -58,6 +58,32 @@ pub fn Distribution.explain(self, name: Str) -> Text? {
   }
 }
 
+// Explains someone as the distribution does. A recipient's text has one more line, which says what
+// they're paid, with `places` decimal places in both amounts.
+pub fn Payout.explain(self, name: Str, places: Int) -> Text? fails PaymentError {
+  digits = Places.of(places) else fail :places_out_of_range(places)
+  reason = try @payees.distribution.explain(name)
+  index = @payees.indexes.get(name) else return reason
+  paid = @allotments[index].amount
+  verdict = match compare_with_due(paid, @payees.distribution.shares[index].fraction, @total) {
+    0 => "exactly"
+    1 => "rounded up"
+    else => "rounded down"
+  }
+
+  amounts = "{with_places(paid, digits)} of {with_places(@total, digits)}"
+  "{reason}\n{printable(name)} is paid {amounts}, {verdict}."
+}
+
+type Places = Int where 0 <= it <= 18
+
+// Writes 5 units as "5" with no places, and as "0.05" with two.
+fn with_places(amount: Amount, places: Places) -> Text {
+  if places == 0 { return "{amount}" }
+  unit = 10.pow(places)
+  "{amount / unit}.{(amount % unit).zero_pad(places)}"
+}
+
 fn Distribution.derivation(self, taker: Size) -> Text {
   proved require taker < @tree.members.size, takes(@tree.members, taker)
 

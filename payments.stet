@@ -2,7 +2,7 @@
 part of shares
 
 // What one recipient is paid.
-pub data Allotment { recipient: Text, amount: Int, is_fallback: Bool }
+pub data Allotment { recipient: Text, amount: Amount, is_fallback: Bool }
 
 // All that's been paid of a total. Everyone has less than one unit more or less than their due.
 pub type Payout {
@@ -15,12 +15,13 @@ pub type Payout {
 }
 
 // Each case holds the number that was refused.
-pub type PaymentError = amount_out_of_range(Int)
+pub type PaymentError = amount_out_of_range(Int) | places_out_of_range(Int)
 
 pub PaymentError is Shown {
   fn text(self) -> Text {
     match self {
       :amount_out_of_range(amount) => "an amount has to be from 0 to 10^18, and {amount} isn't"
+      :places_out_of_range(places) => "decimal places have to be from 0 to 18, and {places} isn't"
     }
   }
 }

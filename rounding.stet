@@ -15,12 +15,16 @@ internal fn round_once(shares: [Fraction], total: Amount) -> List<Amount> {
   amounts
 }
 
+// Returns -1, 0 or 1, as an amount is below, at or above a share's exact due on the total.
+internal fn compare_with_due(amount: Amount, share: Fraction, total: Amount) -> Int {
+  times(share.denominator, amount).compare(times(share.numerator, total))
+}
+
 // An exact share of a total, which is `units` and `remainder / denominator` of one more.
 type Due { units: Amount, remainder: Nat, denominator: Nat }
 
 fn due_on(total: Amount, share: Fraction) -> Due {
-  big.NatDivision { quotient, remainder } =
-    divide(share.numerator.mul(Nat.from_u64(u64(total))), share.denominator)
+  big.NatDivision { quotient, remainder } = divide(times(share.numerator, total), share.denominator)
   units = quotient.to_u64() else panic("no share is more than the whole")
   Due { units: Int(units), remainder, denominator: share.denominator }
 }
@@ -45,3 +49,5 @@ fn hand_out_rest(edit amounts: List<Amount>, total: Amount, line: [Size]) {
   left_over = total - amounts.sum()
   for index in line[..left_over] { amounts[index] += 1 }
 }
+
+fn times(number: Nat, factor: Int) -> Nat { number.mul(Nat.from_u64(u64(factor))) }

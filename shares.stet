@@ -9,7 +9,7 @@ import ./fraction {
   units_make_one,
 }
 import ./names { printable }
-import ./rounding { Amount, round_once }
+import ./rounding { Amount, compare_with_due, round_once }
 import ./rule {
   Split, amounts_of, are_amounts, are_portions, are_splits, at, branch_takes_its_amount,
   count_passing_in, count_reached_in, count_reached_successors, count_takers_in, due_bottom,

@@ -45,6 +45,7 @@ fn sentences_about(name: Str, rule: Rule) -> List<Text> {
       found = shares.distribute(tree, rule, fallback: "State")
       for member in line {
         sentences.push(found.explain(member) else panic("it's a member"))
+        sentences.push(found.pay(5).explain(member, 2) else panic("it's a member"))
       }
     }
   }
@@ -61,6 +62,7 @@ fn sentences_about(name: Str, rule: Rule) -> List<Text> {
   for can_receive in [false, true] {
     found = shares.distribute(Tree.new("Ada", can_receive), rule, fallback: name)
     sentences.push(found.explain(name) else panic("it's the fallback"))
+    sentences.push(found.pay(5).explain(name, 2) else panic("it's the fallback"))
   }
 
   var named = Tree.new(name, can_receive: false), other = Tree.new("Ada", can_receive: false)
@@ -100,4 +102,5 @@ test "a name that's returned as data is exactly as it was given" (text: Text, ru
   expect found.shares[0].recipient == name and shares.compare(tree).rows[0].recipient == name
   expect found.path_of(name) is some([only]) and only.name == name
   expect found.share_of(name) == Fraction.one()
+  expect found.pay(5).allotments[0].recipient == name and found.pay(5).amount_of(name) == 5
 }

@@ -52,3 +52,57 @@ test "an amount out of range isn't paid" {
 
 expect "{PaymentError.amount_out_of_range(-1)}"
   == "an amount has to be from 0 to 10^18, and -1 isn't"
+
+fn last_line(text: Text?) -> Text { text?.lines().last() else panic("there's an explanation") }
+
+test "a payout adds a line to a recipient's explanation" {
+  payout = shares.distribute(family(), :by_generation).pay(25000000)
+  expect payout.explain("Gus", places: 2) == """
+    Gus receives 2/9 by generation.
+      Ada passes down the whole.
+      Eve passes down 1/3, from 1 split 3 ways.
+      Gus takes 2/9, from 2 pooled portions of 1/3 split 3 ways.
+    Gus is paid 55555.55 of 250000.00, rounded down.
+    """
+
+  expect last_line(payout.explain("Flo", 2)) == "Flo is paid 55555.56 of 250000.00, rounded up."
+}
+
+test "a recipient who's paid nothing is told so" {
+  found = shares.distribute(family(), :by_branch)
+  expect last_line(found.pay(2).explain("Gus", 2)) == "Gus is paid 0.00 of 0.02, rounded down."
+  expect last_line(found.pay(0).explain("Gus", 0)) == "Gus is paid 0 of 0, exactly."
+}
+
+test "a payout explains anyone without a share as the distribution does" {
+  found = shares.distribute(family(), :by_generation, fallback: "State")
+  payout = found.pay(25000000)
+  expect payout.explain("Kit", 2) == "Kit receives nothing, because Ben takes their branch."
+  for name in ["Ada", "Hal", "State"] { expect payout.explain(name, 2) == found.explain(name) }
+  expect payout.explain("Zed", 2) is none
+}
+
+test "a payout explains the fallback who receives" {
+  payout = shares.distribute(outline("Ada\n  Ben"), each(Rule.all), "the library").pay(705)
+  expect payout.explain("the library", 2) == """
+    the library receives the whole as the fallback, because nobody in the tree can receive.
+    the library is paid 7.05 of 7.05, exactly.
+    """
+}
+
+test "an explanation can have 18 decimal places" {
+  found = shares.distribute(family(), :by_generation)
+  expect last_line(found.pay(most).explain("Ben", 18))
+    == "Ben is paid 0.333333333333333334 of 1.000000000000000000, rounded up."
+  expect last_line(found.pay(3).explain("Ben", 18))
+    == "Ben is paid 0.000000000000000001 of 0.000000000000000003, exactly."
+}
+
+test "decimal places out of range are refused, whoever is asked about" {
+  places = each(-1, 19, Int.min_value(), Int.max_value())
+  payout = shares.distribute(family(), :by_generation).pay(most)
+  expect payout.explain(each("Ben", "Kit", "Zed"), places) fails :places_out_of_range(places)
+}
+
+expect "{PaymentError.places_out_of_range(19)}"
+  == "decimal places have to be from 0 to 18, and 19 isn't"
