@@ -75,6 +75,11 @@ pub fn Payout.explain(self, name: Str, places: Int) -> Text? fails PaymentError 
   "{reason}\n{printable(name)} is paid {amounts}, {verdict}."
 }
 
+// Explains someone as a payout does, by the totals so far.
+pub fn Account.explain(self, name: Str, places: Int) -> Text? fails PaymentError {
+  @paid.explain(name, places)
+}
+
 type Places = Int where 0 <= it <= 18
 
 // Writes 5 units as "5" with no places, and as "0.05" with two.

@@ -15,12 +15,13 @@ pub type Payout {
 }
 
 // Each case holds the number that was refused.
-pub type PaymentError = amount_out_of_range(Int) | places_out_of_range(Int)
+pub type PaymentError = amount_out_of_range(Int) | total_too_large(Int) | places_out_of_range(Int)
 
 pub PaymentError is Shown {
   fn text(self) -> Text {
     match self {
       :amount_out_of_range(amount) => "an amount has to be from 0 to 10^18, and {amount} isn't"
+      :total_too_large(amount) => "a payment of {amount} would take the running total past 10^18"
       :places_out_of_range(places) => "decimal places have to be from 0 to 18, and {places} isn't"
     }
   }

@@ -15,6 +15,31 @@ internal fn round_once(shares: [Fraction], total: Amount) -> List<Amount> {
   amounts
 }
 
+// Returns what everyone has in all, once a payment has brought an account up to `total`.
+//
+// A unit can't be taken back, so one that's paid early could leave a later payment too small to
+// bring everyone up to their due. Serving the soonest deadline first is what prevents that.
+internal fn round_running(shares: [Fraction], paid: [Amount], total: Amount) -> List<Amount> {
+  dues = shares.map(share => due_on(total, share))
+  var amounts = List.filled_by(dues.size, index => Amount(max(paid[index], dues[index].units)))
+  deadlines = List.filled_by(dues.size, index => falls_due_at(dues[index].units + 1, shares[index]))
+  var line = below_their_dues(dues, amounts)
+  line.sort_with((a, b) => {
+    order = deadlines[a].compare(deadlines[b])
+    order < 0 or order == 0 and dues[a].loses_more_than(dues[b])
+  })
+
+  hand_out_rest(edit amounts, total, line)
+  amounts
+}
+
+// The lowest whole total at which a share's due reaches `units`. For a small share, that can be far
+// past the largest amount.
+fn falls_due_at(units: Int, share: Fraction) -> Nat {
+  big.NatDivision { quotient, remainder } = divide(times(share.denominator, units), share.numerator)
+  if remainder.is_zero() { quotient } else { quotient.add(Nat.from_u64(1)) }
+}
+
 // Returns -1, 0 or 1, as an amount is below, at or above a share's exact due on the total.
 internal fn compare_with_due(amount: Amount, share: Fraction, total: Amount) -> Int {
   times(share.denominator, amount).compare(times(share.numerator, total))

@@ -9,7 +9,7 @@ import ./fraction {
   units_make_one,
 }
 import ./names { printable }
-import ./rounding { Amount, compare_with_due, round_once }
+import ./rounding { Amount, compare_with_due, round_once, round_running }
 import ./rule {
   Split, amounts_of, are_amounts, are_portions, are_splits, at, branch_takes_its_amount,
   count_passing_in, count_reached_in, count_reached_successors, count_takers_in, due_bottom,
@@ -25,7 +25,7 @@ import ./standing {
 }
 import ./tree { Member, generation_of, is_line_to, is_tree, parent_of }
 
-part comparison
+part accounts, comparison
 part explanations
 part fairness
 part paths

@@ -1,5 +1,5 @@
 // Paying in whole units, as a caller sees it.
-import shares { Allotment, PaymentError, Rule }
+import shares { Account, Allotment, PaymentError, Rule }
 import /samples { family, outline }
 
 const most = 1_000_000_000_000_000_000
@@ -106,3 +106,80 @@ test "decimal places out of range are refused, whoever is asked about" {
 
 expect "{PaymentError.places_out_of_range(19)}"
   == "decimal places have to be from 0 to 18, and 19 isn't"
+
+fn pay(edit account: Account, amount: Int) -> List<Int> {
+  amounts_in(account.pay(amount).allotments)
+}
+
+test "an account opens with nothing paid" {
+  account = shares.distribute(family(), each(Rule.all)).open_account()
+  expect account.paid.total == 0 and amounts_in(account.paid.allotments) == [0, 0, 0, 0]
+  expect last_line(account.explain("Ben", 2)) == "Ben is paid 0.00 of 0.00, exactly."
+}
+
+test "an account passes the odd unit around, even if the tree changes" {
+  var tree = family()
+  var account = shares.distribute(tree, :by_generation).open_account()
+  expect pay(edit account, 100) == [34, 22, 22, 22]
+  if each(false, true) { tree.mark("Ben", can_receive: false) }
+  expect pay(edit account, 100) == [33, 23, 22, 22]
+  expect pay(edit account, 100) == [33, 22, 23, 22]
+  expect account.paid.total == 300 and amounts_in(account.paid.allotments) == [100, 67, 67, 66]
+  expect last_line(account.explain("Ben", 2)) == "Ben is paid 1.00 of 3.00, exactly."
+}
+
+test "if next units fall due together, whoever is further below goes first" {
+  var account = shares.distribute(family(), :by_branch).open_account()
+  expect pay(edit account, 100) == [33, 33, 17, 17]
+  expect pay(edit account, 100) == [34, 34, 16, 16]
+  expect pay(edit account, 100) == [33, 33, 17, 17]
+}
+
+test "the next unit to fall due goes first, so a first payment can differ from paying once" {
+  var account = half_and_eighths().open_account()
+  expect pay(edit account, 5) == [3, 1, 1, 0, 0]
+  expect pay(edit account, 1) == [0, 0, 0, 1, 0]
+  expect pay(edit account, 2) == [1, 0, 0, 0, 1]
+}
+
+test "an account refuses what's out of range, and is unchanged by that" {
+  var account = shares.distribute(family(), :by_head).open_account()
+  expect pay(edit account, 1) == [1, 0, 0, 0]
+  for amount in [-1, most + 1, Int.min_value(), Int.max_value()] {
+    expect account.pay(amount) fails :amount_out_of_range(amount)
+  }
+
+  expect account.pay(most) fails :total_too_large(most)
+  expect account.explain("Ben", 19) fails :places_out_of_range(19)
+  expect account.paid.total == 1
+  expect pay(edit account, 0) == [0, 0, 0, 0]
+  expect pay(edit account, 1) == [0, 1, 0, 0]
+  _ = account.pay(most - 2)
+  expect amounts_in(account.paid.allotments) == List.filled(4, 250000000000000000)
+  expect account.pay(1) fails :total_too_large(1)
+  expect pay(edit account, 0) == [0, 0, 0, 0]
+}
+
+expect "{PaymentError.total_too_large(1)}"
+  == "a payment of 1 would take the running total past 10^18"
+
+test "one name can be looked up in a payment, and in the totals so far" {
+  var account = shares.distribute(family(), :by_generation, fallback: "State").open_account()
+  first = account.pay(100)
+  second = account.pay(100)
+  expect first.amount == 100 and first.amount_of("Dee") == 22 and second.amount_of("Dee") == 23
+  expect account.paid.amount_of("Dee") == 45
+  for name in ["Kit", "State"] {
+    expect second.amount_of(name) == 0 and account.paid.amount_of(name) == 0
+  }
+
+  expect second.amount_of("Zed") is none and account.paid.amount_of("Zed") is none
+}
+
+test "an account marks the fallback" {
+  var account = shares.distribute(outline("Ada"), each(Rule.all), "State").open_account()
+  _ = account.pay(3)
+  expect account.pay(4).allotments
+    == [Allotment { recipient: "State", amount: 4, is_fallback: true }]
+  expect account.paid.allotments == [Allotment { recipient: "State", amount: 7, is_fallback: true }]
+}
