@@ -9,9 +9,7 @@ internal type Amount = Int where 0 <= it <= 1_000_000_000_000_000_000
 internal fn round_once(shares: [Fraction], total: Amount) -> List<Amount> {
   dues = shares.map(share => due_on(total, share))
   var amounts = dues.map(due => due.units)
-  var line = below_their_dues(dues, amounts)
-  line.sort_with((a, b) => dues[a].loses_more_than(dues[b]))
-  hand_out_rest(edit amounts, total, line)
+  hand_out_rest(edit amounts, total, dues, dues.map(rank_by_loss))
   amounts
 }
 
@@ -23,13 +21,7 @@ internal fn round_running(shares: [Fraction], paid: [Amount], total: Amount) -> 
   dues = shares.map(share => due_on(total, share))
   var amounts = List.filled_by(dues.size, index => Amount(max(paid[index], dues[index].units)))
   deadlines = List.filled_by(dues.size, index => falls_due_at(dues[index].units + 1, shares[index]))
-  var line = below_their_dues(dues, amounts)
-  line.sort_with((a, b) => {
-    order = deadlines[a].compare(deadlines[b])
-    order < 0 or order == 0 and dues[a].loses_more_than(dues[b])
-  })
-
-  hand_out_rest(edit amounts, total, line)
+  hand_out_rest(edit amounts, total, dues, deadlines)
   amounts
 }
 
@@ -56,7 +48,16 @@ fn due_on(total: Amount, share: Fraction) -> Due {
 
 // Whether rounding down takes more from this due than from the other.
 fn Due.loses_more_than(self, other: Due) -> Bool {
+  // Most ties are between equal shares, and this spares them two long multiplications.
+  if @denominator == other.denominator { return @remainder.compare(other.remainder) > 0 }
   @remainder.mul(other.denominator).compare(other.remainder.mul(@denominator)) > 0
+}
+
+// A larger loss never has a higher rank, so ranks don't change who goes first. But they tell nearly
+// all unequal losses apart, and for shares with long terms, they're much quicker to compare.
+fn rank_by_loss(due: Due) -> Nat {
+  if due.remainder.is_zero() { return Nat.zero() }  // They aren't in line.
+  divide(times(due.denominator, 1 << 32), due.remainder).quotient
 }
 
 // Returns, in order, those whose amount is their due rounded down, and less than their exact due.
@@ -69,8 +70,15 @@ fn below_their_dues(dues: [Due], amounts: [Amount]) -> List<Size> {
   line
 }
 
-// Gives one unit each to those at the front of the line, until the amounts come to the total.
-fn hand_out_rest(edit amounts: List<Amount>, total: Amount, line: [Size]) {
+// Gives one unit each to those below their due, until the amounts come to the total. The lowest
+// rank goes first, then the largest loss, and then whoever is listed first.
+fn hand_out_rest(edit amounts: List<Amount>, total: Amount, dues: [Due], ranks: [Nat]) {
+  var line = below_their_dues(dues, amounts)
+  line.sort_with((a, b) => {
+    order = ranks[a].compare(ranks[b])
+    order < 0 or order == 0 and dues[a].loses_more_than(dues[b])
+  })
+
   left_over = total - amounts.sum()
   for index in line[..left_over] { amounts[index] += 1 }
 }
