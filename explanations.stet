@@ -61,6 +61,12 @@ pub fn Distribution.explain(self, name: Str) -> Text? {
 // Explains someone as the distribution does. A recipient's text has one more line, which says what
 // they're paid, with `places` decimal places in both amounts.
 pub fn Payout.explain(self, name: Str, places: Int) -> Text? fails PaymentError {
+  claim never panics except ["deep recursion"]
+  claim terminates
+  claim succeeds == (0 <= places <= 18)
+  claim if fails { fails :places_out_of_range(culprit) and culprit == places }
+  claim if succeeds { @is_explanation(result, name, places) }
+
   digits = Places.of(places) else fail :places_out_of_range(places)
   reason = try @payees.distribution.explain(name)
   index = @payees.indexes.get(name) else return reason
@@ -77,6 +83,12 @@ pub fn Payout.explain(self, name: Str, places: Int) -> Text? fails PaymentError 
 
 // Explains someone as a payout does, by the totals so far.
 pub fn Account.explain(self, name: Str, places: Int) -> Text? fails PaymentError {
+  claim never panics except ["deep recursion"]
+  claim terminates
+  claim succeeds == (0 <= places <= 18)
+  claim if fails { fails :places_out_of_range(culprit) and culprit == places }
+  claim if succeeds { @paid.is_explanation(result, name, places) }
+
   @paid.explain(name, places)
 }
 
@@ -84,6 +96,9 @@ type Places = Int where 0 <= it <= 18
 
 // Writes 5 units as "5" with no places, and as "0.05" with two.
 fn with_places(amount: Amount, places: Places) -> Text {
+  claim never panics
+  claim result == written_amount(amount, places)
+
   if places == 0 { return "{amount}" }
   unit = 10.pow(places)
   "{amount / unit}.{(amount % unit).zero_pad(places)}"
@@ -190,4 +205,29 @@ spec fn source_by_head(above: Step, step: Step, is_taker: Bool) -> [u8] {
   if step.pooled == step.ways { return ", undivided" }
   among = " of the " + decimal(step.ways) + " takers below " + printable(above.name)
   if is_taker { ", as 1" + among } else { ", for " + decimal(step.pooled) + among }
+}
+
+spec fn Payout.is_explanation(self, text: Text?, name: Str, places: Int) -> Bool {
+  distribution = @payees.distribution
+  index = distribution.shares.find_where(share => share.recipient == name)
+    else return text == distribution.explain(name)
+  paid = @allotments[index].amount
+  below = shortfall(distribution.shares[index].fraction, @total, paid)
+  ending = if below < 0 {
+    ", rounded up."
+  } else if below > 0 {
+    ", rounded down."
+  } else {
+    ", exactly."
+  }
+
+  amounts = written_amount(paid, places) + " of " + written_amount(@total, places)
+  text is some(whole)
+    and distribution.explain(name) is some(reason)
+    and whole == reason + "\n" + printable(name) + " is paid " + amounts + ending
+}
+
+spec fn written_amount(units: Int, places: Int) -> [u8] {
+  if places <= 0 { return decimal(units) }
+  decimal(units / 10.power(places)) + "." + zero_padded(units % 10.power(places), places)
 }

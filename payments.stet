@@ -4,7 +4,7 @@ part of shares
 // What one recipient is paid.
 pub data Allotment { recipient: Text, amount: Amount, is_fallback: Bool }
 
-// All that's been paid of a total. Everyone has less than one unit more or less than their due.
+// All that's been paid of a total. Each recipient is less than one unit from their exact due.
 pub type Payout {
   pub readonly total: Amount,
 
@@ -13,12 +13,17 @@ pub type Payout {
 
   payees: Frozen<Payees>,
 }
+  claim divides(@allotments, @total, @payees.distribution.shares)
+  claim are_close(fractions_of(@payees.distribution.shares), @total, amounts_in(@allotments))
 
 // Each case holds the number that was refused.
 pub type PaymentError = amount_out_of_range(Int) | total_too_large(Int) | places_out_of_range(Int)
 
 pub PaymentError is Shown {
   fn text(self) -> Text {
+    claim never panics
+    claim terminates
+
     match self {
       :amount_out_of_range(amount) => "an amount has to be from 0 to 10^18, and {amount} isn't"
       :total_too_large(amount) => "a payment of {amount} would take the running total past 10^18"
@@ -30,26 +35,63 @@ pub PaymentError is Shown {
 // Pays an amount once. Everyone gets their due rounded down, and the units left over go one each to
 // those who lost most by that, or in a tie, to whoever is listed first.
 pub fn Distribution.pay(self, amount: Int) -> Payout fails PaymentError {
+  claim never panics except ["deep recursion"]
+  claim terminates
+  claim succeeds == (0 <= amount <= 10.power(18))
+  claim if fails { fails :amount_out_of_range(culprit) and culprit == amount }
+  claim if succeeds {
+    result.total == amount and identical(result.payees.distribution, self)
+  }
+
+  claim if succeeds {
+    is_rounded_once(fractions_of(@shares), amount, amounts_in(result.allotments))
+  }
+
   total = Amount.of(amount) else fail :amount_out_of_range(amount)
   payees = Frozen.of(Payees.new(self))
   Payout { total, allotments: payees.allot(round_once(payees.fractions(), total)), payees }
 }
 
 // Returns zero for a member or a fallback who has no share, and none for any other name.
-pub fn Payout.amount_of(self, name: Str) -> Int? { @payees.amount_of(name, @allotments) }
+pub fn Payout.amount_of(self, name: Str) -> Int? {
+  claim never panics
+  claim terminates
+  claim is_amount_of(result, name, @allotments, @payees.distribution)
+
+  @payees.amount_of(name, @allotments)
+}
 
 // A distribution, with an index of its shares by name.
 type Payees { distribution: Distribution, indexes: Map<Text, Size> }
+  claim every index, share in @distribution.shares { @indexes.get(share.recipient) == index }
+  claim every name, index in @indexes {
+    index < @distribution.shares.size and @distribution.shares[index].recipient == name
+  }
 
 fn Payees.new(distribution: Distribution) -> Payees {
+  claim identical(result.distribution, distribution)
+
   var indexes = Map<Text, Size>()
-  for index, share in distribution.shares { indexes[share.recipient] = index }
+  for index, share in distribution.shares {
+    invariant every done in 0..index { indexes.get(distribution.shares[done].recipient) == done }
+    invariant every name, done in indexes {
+      done < index and distribution.shares[done].recipient == name
+    }
+
+    proof distribution.recipient_is_new(index)
+    indexes[share.recipient] = index
+  }
+
   Payees { distribution, indexes }
 }
 
 fn Payees.fractions(self) -> List<Fraction> { @distribution.shares.map(share => share.fraction) }
 
 fn Payees.allot(self, amounts: [Amount]) -> List<Allotment> {
+  proved require amounts.size == @distribution.shares.size
+
+  claim lists_recipients(result, @distribution.shares) and amounts_in(result) == amounts
+
   List.filled_by(amounts.size, index => Allotment {
     recipient: @distribution.shares[index].recipient,
     amount: amounts[index],
@@ -58,6 +100,49 @@ fn Payees.allot(self, amounts: [Amount]) -> List<Allotment> {
 }
 
 fn Payees.amount_of(self, name: Str, allotments: [Allotment]) -> Int? {
+  proved require lists_recipients(allotments, @distribution.shares)
+
+  claim is_amount_of(result, name, allotments, @distribution)
+
   if @indexes.get(name) is some(index) { return allotments[index].amount }
   if @distribution.tree.has(name) or @distribution.fallback == name { 0 } else { none }
+}
+
+// The claims are written in terms of these definitions, which are never compiled.
+
+spec fn fractions_of(shares: [Share]) -> [Fraction] { shares.map(share => share.fraction) }
+
+spec fn amounts_in(allotments: [Allotment]) -> [Int] {
+  allotments.map(allotment => Int(allotment.amount))
+}
+
+spec fn lists_recipients(allotments: [Allotment], shares: [Share]) -> Bool {
+  allotments.size == shares.size and every index, share in shares {
+    allotments[index].recipient == share.recipient
+      and allotments[index].is_fallback == share.is_fallback
+  }
+}
+
+// An amount is handed out exactly, only to those with a share, and nobody's part is negative.
+spec fn divides(allotments: [Allotment], amount: Int, shares: [Share]) -> Bool {
+  lists_recipients(allotments, shares)
+    and amounts_in(allotments).sum() == amount
+    and every allotment in allotments { allotment.amount >= 0 }
+}
+
+spec fn is_amount_of(
+  answer: Int?,
+  name: Str,
+  allotments: [Allotment],
+  distribution: Distribution,
+) -> Bool {
+  if any allotment in allotments { allotment.recipient == name } {
+    every allotment in allotments {
+      if allotment.recipient == name { answer == Int(allotment.amount) }
+    }
+  } else if distribution.tree.has(name) or distribution.fallback == name {
+    answer == 0
+  } else {
+    answer is none
+  }
 }

@@ -9,7 +9,10 @@ import ./fraction {
   units_make_one,
 }
 import ./names { printable }
-import ./rounding { Amount, compare_with_due, round_once, round_running }
+import ./rounding {
+  are_close, are_shares, can_keep_up, compare_with_due, empty_account_keeps_up, is_rounded_once,
+  is_rounded_running, shortfall, round_once, round_running,
+}
 import ./rule {
   Split, amounts_of, are_amounts, are_portions, are_splits, at, branch_takes_its_amount,
   count_passing_in, count_reached_in, count_reached_successors, count_takers_in, due_bottom,
@@ -32,8 +35,9 @@ part paths
 part payments
 part proofs/amounts
 part proofs/empty_branches
-part proofs/paths
+part proofs/paths, proofs/payments
 
+pub type Amount = rounding.Amount
 pub type Fraction = fraction.Fraction
 pub type Rule = rule.Rule
 pub type Standing = standing.Standing
@@ -63,6 +67,7 @@ pub type Distribution {
   claim are_portions(@tree.members, @splits, @portions)
   claim are_due(@shares, @tree.members, @rule, @fallback)
   claim pays_exactly_the_entitled(@shares, @tree.members)
+  claim are_shares(@shares.map(share => share.fraction))
 
 // Nobody in the tree can receive, and no fallback can take their place.
 pub type NoRecipient = no_fallback | fallback_cannot_receive(Text)
