@@ -73,11 +73,6 @@ fn Payees.new(distribution: Distribution) -> Payees {
 
   var indexes = Map<Text, Size>()
   for index, share in distribution.shares {
-    invariant every done in 0..index { indexes.get(distribution.shares[done].recipient) == done }
-    invariant every name, done in indexes {
-      done < index and distribution.shares[done].recipient == name
-    }
-
     proof distribution.recipient_is_new(index)
     indexes[share.recipient] = index
   }

@@ -226,9 +226,10 @@ fn merged(earlier: [Size], later: [Size], dues: [Due], ranks: [Nat]) -> List<Siz
   var line = List<Size>(), i = 0, j = 0
   while i < earlier.size or j < later.size {
     invariant 0 <= i <= earlier.size and 0 <= j <= later.size and line.size == i + j
-    invariant every index in line { earlier.has(index) or later.has(index) }
     invariant every k in 0..i { line.has(earlier[k]) }
     invariant every k in 0..j { line.has(later[k]) }
+
+    // The line so far is in order, and all of it is ahead of everyone who's still to join.
     invariant is_in_order(line, dues, ranks)
     invariant every index in line {
       every k in i..earlier.size { is_ahead(dues, ranks, index, earlier[k]) }

@@ -81,7 +81,6 @@ proof fn enough_are_below(shares: [Fraction], total: Int, dues: [Due], amounts: 
 
   raised = range_list(0, dues.size)
     .map(index => (amounts.get(index) else 0) + Int(is_below(dues, amounts, index)))
-  prove raised.sum() == amounts.sum() + count_below(dues, amounts, dues.size)
   sum_is_at_most(shares, -total, raised.map(amount => -amount))
 }
 
