@@ -183,3 +183,12 @@ test "an account marks the fallback" {
     == [Allotment { recipient: "State", amount: 4, is_fallback: true }]
   expect account.paid.allotments == [Allotment { recipient: "State", amount: 7, is_fallback: true }]
 }
+
+test "an account is restored by repeating its payments, and not by paying their sum" {
+  found =
+    shares.distribute(outline("Ada\n  Ben*\n  Cy*\n  Eve\n    Flo*\n    Gus*\n    Jo*"), :by_branch)
+  var in_turn = found.open_account(), at_once = found.open_account()
+  for amount in [3, 1] { _ = in_turn.pay(amount) }
+  expect amounts_in(in_turn.paid.allotments) == [2, 1, 1, 0, 0]
+  expect pay(edit at_once, 4) == [2, 2, 0, 0, 0]
+}
