@@ -1,7 +1,15 @@
 # Notes
 
 ## Open questions about the spec
-None.
+Should the person named for the odd cent ever get more than their due, rounded up? The ticket says
+that "what's left over goes to the person named", but it doesn't lift rules 15 and 16. So those are
+kept, and rule 21 gives the person named as much as they allow. That matters in three cases, shown
+here for Ben, Dee, Flo and Gus of the demo's family, by generation.
+- Several units are left over. The person named gets one. Paying 4 with Ben named gives 2, 1, 1 and
+  0. All that's left would give Ben 4, on a due of 1 1/3.
+- Their due is a whole number. They get just that. Paying 3 with Ben named gives 1, 1, 1 and 0.
+- They have no share, like Kit, Hal or an unused fallback. The name is accepted, and they get
+  nothing. Paying Kit would break rule 2 as well, and paying Hal, rule 3.
 
 ## Rules that must always hold
 1. The shares, including any fallback recipient's, add up to exactly one.
@@ -34,14 +42,24 @@ None.
 16. After paying once, and after every payment into an account, what each recipient has been paid in
     all is less than one unit from their exact due.
 17. Paying once rounds each due down. The units left over go one each to those who lost most by
-    that, and in a tie, to whoever is listed first.
+    that, and in a tie, to whoever is listed first. Only a person named goes ahead of them (rule 21).
 18. An account first brings everyone up to their due on the new total, rounded down. The units left
     over go one each to those still below their due: first whoever's next unit falls due at the
     lowest whole total, then whoever is further below, and then whoever is listed first.
 19. An amount or a running total outside 0 to 10^18, or decimal places outside 0 to 18, is refused
     with the reason, and never with a panic. A refusal changes nothing.
 20. A million recipients are paid in seconds. Neither a large amount nor a long history makes a
-    payment noticeably slower.
+    payment noticeably slower, and nor does naming someone.
+21. When paying once, the caller may name one person for the odd unit. If they have a share, they're
+    paid their due rounded up, and any other units left over go to the others as in rule 17.
+22. The person named is never paid less than they would be with nobody named.
+23. A name changes no amount if nothing is left over, or if that person has no share or a whole due.
+    It counts for one payout alone.
+24. The name may be any member's, or the fallback's, in the tree as it was distributed. Any other is
+    refused, even if nothing is left over, with the name and the reason. An amount out of range is
+    refused first.
+25. A program that names nobody doesn't have to handle that refusal: `pay` fails only with a
+    `PaymentError`, which has no case for it.
 
 ## Other rules
 - By head doesn't count someone whose ancestor can receive.
