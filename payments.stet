@@ -32,6 +32,19 @@ pub PaymentError is Shown {
   }
 }
 
+// A name that's neither a member's nor the fallback's. It isn't a case of PaymentError, so that
+// callers who name nobody don't have to match it.
+pub data UnknownName { name: Text }
+
+pub UnknownName is Shown {
+  fn text(self) -> Text {
+    claim never panics
+    claim terminates
+
+    "{printable(@name)} is neither a member of the tree as it was distributed, nor the fallback"
+  }
+}
+
 // Pays an amount once. Everyone gets their due rounded down, and the units left over go one each to
 // those who lost most by that, or in a tie, to whoever is listed first.
 pub fn Distribution.pay(self, amount: Int) -> Payout fails PaymentError {
@@ -48,9 +61,28 @@ pub fn Distribution.pay(self, amount: Int) -> Payout fails PaymentError {
   }
 
   total = Amount.of(amount) else fail :amount_out_of_range(amount)
-  payees = Frozen.of(Payees.new(self))
-  Payout { total, allotments: payees.allot(round_once(payees.fractions(), total)), payees }
+  @pay_once(total, favored: none)
 }
+
+// Pays an amount as `pay` does, but with a member or the fallback first in line for the units left
+// over. They still get one at most, and none if they have no share or their due is a whole number.
+pub fn Distribution.pay_favoring(self, amount: Int, name: Str) -> Payout
+    fails PaymentError | UnknownName {
+  claim never panics except ["deep recursion"]
+  claim terminates
+
+  total = Amount.of(amount) else fail PaymentError.amount_out_of_range(amount)
+  if not @knows(name) { fail UnknownName { name } }
+  @pay_once(total, favored: name)
+}
+
+fn Distribution.pay_once(self, total: Amount, favored: Str?) -> Payout {
+  payees = Frozen.of(Payees.new(self))
+  index: Size? = if favored is some(name) { payees.indexes.get(name) } else { none }
+  Payout { total, allotments: payees.allot(round_once(payees.fractions(), total, index)), payees }
+}
+
+fn Distribution.knows(self, name: Str) -> Bool { @tree.has(name) or @fallback == name }
 
 // Returns zero for a member or a fallback who has no share, and none for any other name.
 pub fn Payout.amount_of(self, name: Str) -> Int? {
@@ -100,7 +132,7 @@ fn Payees.amount_of(self, name: Str, allotments: [Allotment]) -> Int? {
   claim is_amount_of(result, name, allotments, @distribution)
 
   if @indexes.get(name) is some(index) { return allotments[index].amount }
-  if @distribution.tree.has(name) or @distribution.fallback == name { 0 } else { none }
+  if @distribution.knows(name) { 0 } else { none }
 }
 
 // The claims are written in terms of these definitions, which are never compiled.

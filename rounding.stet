@@ -8,9 +8,10 @@ part proofs/rounding
 // A whole number of units, such as cents.
 pub type Amount = Int where 0 <= it <= 1_000_000_000_000_000_000
 
-// Rounds each due down, and gives the units left over to those who lost most by that.
-internal fn round_once(shares: [Fraction], total: Amount) -> List<Amount> {
-  proved require are_shares(shares)
+// Rounds each due down, and gives the units left over to those who lost most by that. The `favored`
+// recipient goes first, if they lost anything.
+internal fn round_once(shares: [Fraction], total: Amount, favored: Size?) -> List<Amount> {
+  proved require are_shares(shares), if favored is some(index) { index < shares.size }
 
   claim never panics except ["deep recursion"]
   claim terminates
@@ -19,7 +20,8 @@ internal fn round_once(shares: [Fraction], total: Amount) -> List<Amount> {
 
   dues = dues_on(total, shares)
   var amounts = dues.map(due => due.units)
-  ranks = dues.map(rank_by_loss)
+  var ranks = dues.map(rank_by_loss)
+  if favored is some(index) { ranks[index] = Nat.zero() }  // Every loss has a rank above zero.
   proof sum_is_at_most(shares, total, amounts)
   proof enough_are_below(shares, total, dues, amounts)
   hand_out_rest(edit amounts, total, dues, ranks)

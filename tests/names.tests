@@ -69,6 +69,8 @@ fn sentences_about(name: Str, rule: Rule) -> List<Text> {
   named.add(name, parent: name, can_receive: true) catch e { sentences.push("{e}") }
   other.mark(name, can_receive: true) catch e { sentences.push("{e}") }
   _ = shares.distribute(named, rule, fallback: name) catch e { sentences.push("{e}") }
+  unrelated = shares.distribute(other, rule, fallback: "State")
+  _ = unrelated.pay_favoring(5, name) catch e { sentences.push("{e}") }
   sentences
 }
 
