@@ -51,8 +51,16 @@ fn Stake.next_unit_at(self, amount: Int) -> Integer {
   lowest_where(total => @weight.mul(total).compare(@whole.mul_int(amount + 1)) >= 0)
 }
 
-fn model_once(stakes: [Stake], total: Int) -> List<Int> {
+fn model_once(stakes: [Stake], total: Int, named: Int? = none) -> List<Int> {
   var paid = stakes.map(stake => stake.due_rounded_down(total))
+
+  // What's left over goes to the person named, for as long as they're below their due.
+  if named is some(index) {
+    while paid.sum() < total and stakes[index].below(paid[index], total).sign() > 0 {
+      paid[index] += 1
+    }
+  }
+
   while paid.sum() < total {
     var first = 0
     for index, stake in stakes {
@@ -148,6 +156,15 @@ fn expect_agreement(found: Distribution, amounts: [Int]) {
   }
 }
 
+fn expect_named_agreement(found: Distribution, amount: Int, name: Str) {
+  stakes = stakes_in(found)
+  named = found.shares.find_where(share => share.recipient == name)
+  payout = found.pay_favoring(amount, name)
+  expect payout.total == amount
+  expect_true_payout(found, stakes, payout, model_once(stakes, amount, named))
+  expect (try payout.amount_of(name)) >= (try found.pay(amount).amount_of(name))
+}
+
 // Each of the root's successors has this many of their own, who can receive.
 fn branches_of(sizes: [Int]) -> Tree {
   var tree = Tree.new("root", can_receive: false)
@@ -168,6 +185,14 @@ test "every three payments of up to four units agree with the model" {
   expect_agreement(found, [each(1..=4), each(0..=4), each(1..=4), 1, 1, 1])
 }
 
+test "naming anyone for up to twelve units agrees with the model" {
+  tree = branches_of(each([1, 4], [5, 1, 1], [2, 3, 1], [3, 0, 2], []))
+  found = shares.distribute(tree, :by_branch, fallback: "State")
+  amount = each(0..=12)
+  for name in ["root", "State"] { expect_named_agreement(found, amount, name) }
+  for share in found.shares { expect_named_agreement(found, amount, share.recipient) }
+}
+
 type Picks = List<(u8, u8)> where it.size <= 24
 type Drawn = small(u8) | large(u64)
 type Payments = List<Drawn> where it.size <= 8
@@ -179,7 +204,8 @@ fn amount_of(drawn: Drawn) -> Int {
   }
 }
 
-test "generated payments agree with the model" (picks: Picks, rule: Rule, payments: Payments) {
+// Its members' names are the numbers from 0 to `picks.size`.
+fn tree_of(picks: Picks) -> Tree {
   var tree = Tree.new("0", can_receive: false)
   for index, (back, mark) in picks {
     parent = index - Int(back) % min(index + 1, 6)
@@ -187,7 +213,21 @@ test "generated payments agree with the model" (picks: Picks, rule: Rule, paymen
     tree.add("{index + 1}", "{parent}", can_receive: mark % 4 != 3)
   }
 
-  expect_agreement(shares.distribute(tree, rule, fallback: "State"), payments.map(amount_of))
+  tree
+}
+
+test "generated payments agree with the model" (picks: Picks, rule: Rule, payments: Payments) {
+  found = shares.distribute(tree_of(picks), rule, fallback: "State")
+  expect_agreement(found, payments.map(amount_of))
+}
+
+test "generated payments with a name agree with the model" (
+  picks: Picks,
+  rule: Rule,
+  drawn: Drawn,
+) {
+  found = shares.distribute(tree_of(picks), rule, fallback: "State")
+  for member in 0..=picks.size { expect_named_agreement(found, amount_of(drawn), "{member}") }
 }
 
 // The last shares here are so small that their first units fall due far past the largest total.
@@ -201,4 +241,5 @@ test "shares whose terms outgrow an Int agree with the model" {
 
   found = shares.distribute(tree, each(Rule.by_branch, Rule.by_generation))
   expect_agreement(found, [1, 7, most / 3, 2, most - most / 3 - 10])
+  for amount in [1, most] { expect_named_agreement(found, amount, "taker 45") }
 }
