@@ -1,6 +1,6 @@
 // A payment should take time in step with the number of recipients, whatever the amount, and
 // however many payments came before it.
-import shares { Allotment, Distribution, Tree }
+import shares { Allotment, Distribution, Payout, Tree }
 
 const most = 1_000_000_000_000_000_000
 
@@ -48,9 +48,21 @@ fn check_many_recipients(found: Distribution) {
     }
 
     check(Clock.monotonic() - start < 60s, "paying both ways takes under a minute")
+    check_favoring(found, payout)
   }
 
   check(sum_of(account.paid.allotments) == most, "the account has paid out its total")
+}
+
+// Names the recipient who's listed last, and whose share is the smallest.
+fn check_favoring(found: Distribution, plain: Payout) {
+  last = found.shares.size - 1
+  start = Clock.monotonic()
+  payout = found.pay_favoring(plain.total, found.shares[last].recipient)
+  check(Clock.monotonic() - start < 30s, "paying with a name takes under half a minute")
+  check(sum_of(payout.allotments) == plain.total, "the amount is paid out with a name")
+  check(payout.allotments[last].amount >= plain.allotments[last].amount, "being named is no loss")
+  check(payout.allotments[last].amount > 0, "even the smallest due is rounded up")
 }
 
 // This should take about a second. It would take hours if a payment went over the earlier ones, or
