@@ -70,6 +70,21 @@ pub fn Distribution.pay_favoring(self, amount: Int, name: Str) -> Payout
     fails PaymentError | UnknownName {
   claim never panics except ["deep recursion"]
   claim terminates
+  claim if amount < 0 or amount > 10.power(18) {
+    fails PaymentError.amount_out_of_range(culprit) and culprit == amount
+  } else if not @tree.has(name) and @fallback != name {
+    fails UnknownName { name: culprit } and culprit == name
+  } else {
+    succeeds and result.total == amount and identical(result.payees.distribution, self)
+  }
+
+  claim if succeeds {
+    match @shares.find_where(share => share.recipient == name) {
+      some(index) =>
+        is_rounded_favoring(fractions_of(@shares), amount, index, amounts_in(result.allotments))
+      none => is_rounded_once(fractions_of(@shares), amount, amounts_in(result.allotments))
+    }
+  }
 
   total = Amount.of(amount) else fail PaymentError.amount_out_of_range(amount)
   if not @knows(name) { fail UnknownName { name } }

@@ -16,7 +16,10 @@ internal fn round_once(shares: [Fraction], total: Amount, favored: Size?) -> Lis
   claim never panics except ["deep recursion"]
   claim terminates
   claim are_close(shares, total, result)
-  claim is_rounded_once(shares, total, result)
+  claim match favored {
+    some(index) => is_rounded_favoring(shares, total, index, result)
+    none => is_rounded_once(shares, total, result)
+  }
 
   dues = dues_on(total, shares)
   var amounts = dues.map(due => due.units)
@@ -27,12 +30,16 @@ internal fn round_once(shares: [Fraction], total: Amount, favored: Size?) -> Lis
   hand_out_rest(edit amounts, total, dues, ranks)
   prove every a in 0..dues.size {
     every b in 0..dues.size {
-      if amounts[a] > dues[a].units and amounts[b] == dues[b].units {
-        lost_more(shares, total, a, b)
+      if a != favored and amounts[a] > dues[a].units and amounts[b] == dues[b].units {
+        if b == favored { dues[b].remainder.value() == 0 } else { lost_more(shares, total, a, b) }
       }
     }
   } by {
-    ranks_follow_losses(shares, total, dues, ranks)
+    ranks_follow_losses(shares, total, dues, ranks, favored)
+  }
+
+  prove if favored is some(index) { shortfall(shares[index], total, amounts[index]) <= 0 } by {
+    if favored is some(index) { shortfall_is_made_up(shares, total, amounts, index) }
   }
 
   amounts
@@ -332,6 +339,28 @@ internal spec fn is_rounded_once(shares: [Fraction], total: Int, amounts: [Int])
       or amounts[a] == rounded_down(share, total) + 1 and every b, other in shares {
         if amounts[b] == rounded_down(other, total) { lost_more(shares, total, a, b) }
       }
+  }
+}
+
+// The favored recipient has their due rounded up. Each of the others has theirs rounded down, or
+// one more if they're ahead of all the others who don't.
+internal spec fn is_rounded_favoring(
+  shares: [Fraction],
+  total: Int,
+  favored: Int,
+  amounts: [Int],
+) -> Bool {
+  amounts.size == shares.size and amounts.sum() == total and every a, share in shares {
+    if a == favored {
+      -share.bottom() < shortfall(share, total, amounts[a]) <= 0
+    } else {
+      amounts[a] == rounded_down(share, total)
+        or amounts[a] == rounded_down(share, total) + 1 and every b, other in shares {
+          if b != favored and amounts[b] == rounded_down(other, total) {
+            lost_more(shares, total, a, b)
+          }
+        }
+    }
   }
 }
 

@@ -17,6 +17,8 @@ spec fn Due.exceeds(self, other: Due) -> Bool {
 }
 
 spec fn Due.rank(self) -> Int {
+  claim if @remainder.value() > 0 { result > 0 }
+
   if @remainder.value() == 0 { 0 } else { @denominator.value() * (1 << 32) / @remainder.value() }
 }
 
@@ -70,6 +72,34 @@ proof fn sum_is_at_most(shares: [Fraction], total: Int, amounts: [Int]) {
   if shares.size > 0 {
     sum_is_at_most(shares[..shares.size - 1], total, amounts[..shares.size - 1])
   }
+}
+
+// If anyone is below their due, someone else is above theirs.
+proof fn shortfall_is_made_up(shares: [Fraction], total: Int, amounts: [Int], short: Int) {
+  require add_up_to_one(shares), amounts.size == shares.size, amounts.sum() == total
+  require 0 <= short < shares.size
+
+  claim if shortfall(shares[short], total, amounts[short]) > 0 {
+    any index, share in shares { shortfall(share, total, amounts[index]) < 0 }
+  }
+
+  if shortfall(shares[short], total, amounts[short]) > 0
+      and every index, share in shares { shortfall(share, total, amounts[index]) >= 0 } {
+    sum_is_less(shares, total, amounts, short)
+  }
+}
+
+proof fn sum_is_less(shares: [Fraction], total: Int, amounts: [Int], short: Int) {
+  require amounts.size == shares.size, 0 <= short < shares.size
+  require every index, share in shares { shortfall(share, total, amounts[index]) >= 0 }
+  require shortfall(shares[short], total, amounts[short]) > 0
+  decreases shares.size
+
+  claim amounts.sum() * sum_bottom(shares) < total * sum_top(shares)
+
+  last = shares.size - 1
+  sum_is_at_most(shares[..last], total, amounts[..last])
+  if short < last { sum_is_less(shares[..last], total, amounts[..last], short) }
 }
 
 // Rounding everyone up would come to at least the total.
@@ -139,15 +169,24 @@ internal proof fn empty_account_keeps_up(shares: [Fraction], paid: [Int]) {
   }
 }
 
-proof fn ranks_follow_losses(shares: [Fraction], total: Int, dues: [Due], ranks: [Nat]) {
+proof fn ranks_follow_losses(
+  shares: [Fraction],
+  total: Int,
+  dues: [Due],
+  ranks: [Nat],
+  favored: Size?,
+) {
   require are_dues(dues, shares, total), ranks.size == dues.size
-  require every index, due in dues { ranks[index].value() == due.rank() }
+  require every index, due in dues {
+    ranks[index].value() == if index == favored { 0 } else { due.rank() }
+  }
 
   claim every a, first in dues {
     every b, second in dues {
-      if first.remainder.value() > 0
+      if a != favored
+          and first.remainder.value() > 0
           and (second.remainder.value() == 0 or is_ahead(dues, ranks, a, b)) {
-        lost_more(shares, total, a, b)
+        if b == favored { second.remainder.value() == 0 } else { lost_more(shares, total, a, b) }
       }
     }
   } by {
