@@ -78,17 +78,42 @@ pub fn Distribution.pay_favoring(self, amount: Int, name: Str) -> Payout
     succeeds and result.total == amount and identical(result.payees.distribution, self)
   }
 
-  claim if succeeds {
-    match @shares.find_where(share => share.recipient == name) {
-      some(index) =>
-        is_rounded_favoring(fractions_of(@shares), amount, index, amounts_in(result.allotments))
-      none => is_rounded_once(fractions_of(@shares), amount, amounts_in(result.allotments))
-    }
-  }
+  claim if succeeds { result.favors(name) }
 
   total = Amount.of(amount) else fail PaymentError.amount_out_of_range(amount)
   if not @knows(name) { fail UnknownName { name } }
   @pay_once(total, favored: name)
+}
+
+// The person named is never paid less than they would be with nobody named. Unless they're paid
+// more, nobody's amount changes.
+pub proof fn favoring_does_no_harm(distribution: Distribution, amount: Amount, name: Str) {
+  require distribution.tree.has(name) or distribution.fallback == name
+
+  claim distribution.pay_favoring(amount, name).amount_of(name) is some(paid)
+    and distribution.pay(amount).amount_of(name) is some(usual)
+    and paid >= usual
+    and if paid == usual {
+      distribution.pay_favoring(amount, name).allotments == distribution.pay(amount).allotments
+    }
+
+  compare_payouts(distribution.pay_favoring(amount, name), distribution.pay(amount), name)
+}
+
+// If every due is a whole number, so that nothing is left over, a name changes no amount.
+pub proof fn favoring_needs_a_unit_left_over(
+  distribution: Distribution,
+  amount: Amount,
+  name: Str,
+) {
+  require distribution.tree.has(name) or distribution.fallback == name
+  require every share in distribution.shares {
+    amount * share.fraction.top() % share.fraction.bottom() == 0
+  }
+
+  claim distribution.pay_favoring(amount, name).allotments == distribution.pay(amount).allotments
+
+  whole_dues_are_paid_alike(distribution.pay_favoring(amount, name), distribution.pay(amount))
 }
 
 fn Distribution.pay_once(self, total: Amount, favored: Str?) -> Payout {
@@ -170,6 +195,15 @@ spec fn divides(allotments: [Allotment], amount: Int, shares: [Share]) -> Bool {
   lists_recipients(allotments, shares)
     and amounts_in(allotments).sum() == amount
     and every allotment in allotments { allotment.amount >= 0 }
+}
+
+// Naming someone who has no share is like naming nobody.
+spec fn Payout.favors(self, name: Str) -> Bool {
+  shares = @payees.distribution.shares
+  match shares.find_where(share => share.recipient == name) {
+    some(index) => is_rounded_favoring(fractions_of(shares), @total, index, amounts_in(@allotments))
+    none => is_rounded_once(fractions_of(shares), @total, amounts_in(@allotments))
+  }
 }
 
 spec fn is_amount_of(

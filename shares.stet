@@ -11,7 +11,8 @@ import ./fraction {
 import ./names { printable }
 import ./rounding {
   are_close, are_shares, can_keep_up, compare_with_due, empty_account_keeps_up, is_rounded_favoring,
-  is_rounded_once, is_rounded_running, shortfall, round_once, round_running,
+  others_are_rounded_alike, is_rounded_once, is_rounded_running, shortfall, round_once,
+  round_running,
 }
 import ./rule {
   Split, amounts_of, are_amounts, are_portions, are_splits, at, branch_takes_its_amount,

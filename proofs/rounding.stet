@@ -229,3 +229,37 @@ proof fn being_ahead_is_an_order(dues: [Due], ranks: [Nat]) {
     }
   }
 }
+
+// Once the favored recipient's amount is settled, there's only one way to round the others'.
+internal proof fn others_are_rounded_alike(
+  shares: [Fraction],
+  total: Int,
+  favored: Int,
+  named: [Int],
+  plain: [Int],
+) {
+  require is_rounded_once(shares, total, plain)
+  require is_rounded_once(shares, total, named)
+    or is_rounded_favoring(shares, total, favored, named)
+  require named.get(favored) == plain.get(favored)
+
+  claim named == plain
+
+  if every index in 0..shares.size { named[index] <= plain[index] } {
+    equal_sums_leave_no_gap(named, plain)
+  } else {
+    prove every index in 0..shares.size { plain[index] <= named[index] }
+    equal_sums_leave_no_gap(plain, named)
+  }
+}
+
+proof fn equal_sums_leave_no_gap(lower: [Int], upper: [Int]) {
+  require lower.size == upper.size, every index in 0..lower.size { lower[index] <= upper[index] }
+  decreases lower.size
+
+  claim lower.sum() < upper.sum() or lower == upper
+
+  if lower.size > 0 {
+    equal_sums_leave_no_gap(lower[..lower.size - 1], upper[..lower.size - 1])
+  }
+}
