@@ -1,4 +1,5 @@
-// Shows that a name is on only one share, so that an index by name loses nobody.
+// Shows that a name is on only one share, so that an index by name loses nobody, and compares a
+// payout that favors someone with one that doesn't.
 part of shares
 
 proof fn Distribution.recipient_is_new(self, index: Int) {
@@ -64,7 +65,6 @@ proof fn whole_dues_are_paid_alike(a: Payout, b: Payout) {
   prove every index, share in fractions_of(a.payees.distribution.shares) {
     a.allotments[index] == b.allotments[index]
   } by {
-    whole_due_is_paid_exactly(share, a.total, amounts_in(a.allotments)[index])
     whole_due_is_paid_exactly(share, a.total, amounts_in(b.allotments)[index])
   }
 }

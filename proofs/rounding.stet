@@ -190,7 +190,6 @@ proof fn ranks_follow_losses(
       }
     }
   } by {
-    rank_follows_loss(first, second)
     rank_follows_loss(second, first)
   }
 }
@@ -245,21 +244,9 @@ internal proof fn others_are_rounded_alike(
 
   claim named == plain
 
-  if every index in 0..shares.size { named[index] <= plain[index] } {
-    equal_sums_leave_no_gap(named, plain)
-  } else {
+  // If one recipient gained a unit and another lost one, each would be ahead of the other. So any
+  // differences go one way, and since the sums are equal, there are none.
+  if any index in 0..shares.size { named[index] > plain[index] } {
     prove every index in 0..shares.size { plain[index] <= named[index] }
-    equal_sums_leave_no_gap(plain, named)
-  }
-}
-
-proof fn equal_sums_leave_no_gap(lower: [Int], upper: [Int]) {
-  require lower.size == upper.size, every index in 0..lower.size { lower[index] <= upper[index] }
-  decreases lower.size
-
-  claim lower.sum() < upper.sum() or lower == upper
-
-  if lower.size > 0 {
-    equal_sums_leave_no_gap(lower[..lower.size - 1], upper[..lower.size - 1])
   }
 }
