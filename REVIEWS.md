@@ -59,3 +59,61 @@ README.md or NOTES.md already names each of these, but they could hurt a user.
 The owner has already accepted two other gaps, which are still there. Names can print alike: naming
 "Gus\u{200f}" is refused with "Gus is neither a member of the tree…". And very deep trees are costly:
 adding up the shares of one with 5,000 generations took 18 s.
+
+## 2027-01-08, at f680e93
+A second review, of what the one above left out. One minor bug, in the speed of adding up shares. No
+wrong answer was found. The code hasn't changed, so the bug and the questions above are still open.
+
+### What was tried
+Through a separate program that added the package, these all agreed with a new model in Python:
+- 1,000 trees that were changed by `add` and `mark` between distributions, with refused changes
+  among them, and members named "1/2", "recipient" and "by head". That covered 152,000 lookups of a
+  share, standing, path and explanation, and 3,700 printed tables with `rules_agree`, byte for byte.
+- 335,000 payments into accounts, most of 0 to 7 units, each followed by an explanation. Accounts
+  were kept while their tree changed, put back to an earlier copy and filled to the limit. Amounts
+  and decimal places included the least and greatest Int.
+- 5,000 chains of up to 100 sums and products of fractions, with terms near 2^32 and 2^63.
+
+These showed nothing wrong either:
+- 32 tasks that pay from one distribution, which get the same amounts as they do one at a time.
+- A million recipients, added branch by branch or shuffled. Under each rule, each way of paying took
+  under 3 s, for amounts from 1 to nearly 10^18, and making their table took about 4 s.
+- `stet release`, both of the package and of a program that imports it.
+
+### Bug: adding up a shallow tree's shares can take minutes, depending on the order of its members
+**Input.** The root has 2,000 successors, and the nth of them has n successors, who are the only ones
+who can receive. The branches take turns in being added to, much as in a list by date of birth. This
+is `spread(0, 2000)` of test/payments.stet. Then add up its shares by branch:
+
+```stet
+var tree = Tree.new("root", can_receive: false)
+for branch in 1..=2000 { tree.add("{branch}", parent: "root", can_receive: false) }
+for n in 1..=2000 {
+  for branch in n..=2000 { tree.add("{branch}.{n}", parent: "{branch}", can_receive: true) }
+}
+
+var total = Fraction.zero()
+for share in shares.distribute(tree, :by_branch).shares { total = total.add(share.fraction) }
+```
+
+**Right answer.** 1, in seconds. That loop is how a caller checks SPEC.md's first rule, or totals a
+group of heirs. README.md warns of slow sums only in a tree that divides at thousands of generations,
+which is the cost that the owner accepted. This one divides at two.
+
+**What happened.** The total was 1, but adding took nearly three and a half minutes.
+
+| Branches | Recipients | Added in turns | Added branch by branch | In turns, by Python's `fractions` |
+|-|-|-|-|-|
+| 1,415 | 1,001,820 | 55 s | 0.6 s | 3 s |
+| 2,000 | 2,001,000 | 206 s | 1.1 s | 9 s |
+
+The pattern needn't be regular. With 1,000 branches of random sizes up to 2,000, adding took 66 s if
+the members were shuffled, and 0.5 s if they weren't. It does need a large tree: 253,000 shuffled
+recipients in 500 branches took 7 s. At a million recipients, the other two rules took under 1 s.
+
+### For the owner to decide
+**Paying a larger amount once can pay someone less.** Ada's successors are Ben, Cy and Eve, and Eve's
+are Flo, Gus and Ivy. Only Ada and Eve can't receive. By branch, 1003 gives 334, 334, 112, 112 and
+111, and 1004 gives 335, 335, 112, 111 and 111. So if an executor corrects the estate upward and calls
+`pay` again, Gus owes a unit back. That's just what rule 17 asks for, and an account never does it,
+but README.md doesn't warn of it. Should it?
