@@ -1,7 +1,7 @@
 // What a reader sees when a name is written from right to left.
 import shares { Rule, Tree }
 import /samples { outline }
-import ./viewer { Viewer, without_marks }
+import ./viewer { Viewer }
 
 // These are escaped, so that an editor doesn't reorder this file's own lines.
 const david = "\u{5d3}\u{5d5}\u{5d3}"
