@@ -60,6 +60,11 @@ here for Ben, Dee, Flo and Gus of the demo's family, by generation.
     refused first.
 25. A program that names nobody doesn't have to handle that refusal: `pay` fails only with a
     `PaymentError`, which has no case for it.
+26. No name, in any script, changes the order in which the words and numbers around it are displayed,
+    in a viewer that lays lines out left to right or goes by their first letter. Each name stays
+    together, with its letters in their own direction, and a table's columns line up.
+27. The package adds invisible direction marks only to a line with a right-to-left name, and their
+    effect ends with that line. They're all that it adds, and a name that's returned as data has none.
 
 ## Other rules
 - By head doesn't count someone whose ancestor can receive.
@@ -77,6 +82,8 @@ here for Ben, Dee, Flo and Gus of the demo's family, by generation.
 - A name can be any text, even an empty one, and is returned exactly as it was given. Where the
   package prints one, a character that's unsafe to print becomes U+FFFD, and the invisible marks
   U+200E, U+200F and U+061C are left out. So two names can print alike.
+- A name is right-to-left if what's printed of it has a character of bidirectional class R or AL.
+  Arabic digits and vowel signs alone don't count, since they can't reorder what's around them.
 - A distribution is of the tree as it was. Changing the tree afterward doesn't affect it.
 - Decimal places out of range are refused whoever is asked about, even someone with no share, or a
   name that isn't known.

@@ -94,7 +94,19 @@ pub Comparison is Shown {
     claim terminates
 
     heading: List<Text> = ["recipient"] + Rule.all.map(rule => "{rule.title}") + ["best off"]
-    unicode.format_table([heading] + @rows.map(cells_of), [])
+    aligned = unicode.format_table([heading] + @rows.map(cells_of), [])
+
+    // `format_table` allows no direction marks in a cell, so a name gets its own afterward.
+    var text = ""
+    for index, line in aligned.lines() {
+      if @rows.get(index - 1) is some(row) and is_right_to_left(row.recipient) {
+        text.add("{printable(row.recipient)}{line.trim_prefix(spelled(row.recipient))}\n")
+      } else {
+        text.add("{line}\n")
+      }
+    }
+
+    text
   }
 }
 

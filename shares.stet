@@ -8,7 +8,7 @@ import ./fraction {
   have_equal_sums, one_is_largest, sum_bottom, sum_in_units, sum_top, units_keep_order,
   units_make_one,
 }
-import ./names { printable }
+import ./names { is_right_to_left, printable, spelled }
 import ./rounding {
   are_close, are_shares, can_keep_up, compare_with_due, empty_account_keeps_up, is_rounded_favoring,
   others_are_rounded_alike, is_rounded_once, is_rounded_running, shortfall, round_once,

@@ -78,10 +78,23 @@ fn sentences_about(name: Str, rule: Rule, relative: Str = "Ada") -> List<Text> {
 // Whatever the name, the sentences are those for a plain one, spelled as a table would spell it.
 fn expect_harmless(name: Str, rule: Rule) {
   expected = sentences_about("Zed", rule).map(text => text.replace("Zed", spelling_of(name)))
-  expect sentences_about(name, rule) == expected
+  expect sentences_about(name, rule).map(text => unwrapped(text, name)) == expected
 
-  table = "{shares.compare(Tree.new(name, can_receive: true))}"
+  table = unwrapped("{shares.compare(Tree.new(name, can_receive: true))}", name)
   expect table.char_list().filter(c => c.is_unsafe_to_print()) == ['\n', '\n']
+}
+
+// Takes the package's marks from around a name, but only if it has a character from the blocks that
+// Unicode keeps for right-to-left scripts.
+fn unwrapped(text: Str, name: Str) -> Text {
+  spelling = spelling_of(name)
+  may_have_marks = spelling.chars.any(
+    c => Int(c) is 0x590..=0x8ff | 0xfb1d..=0xfdff | 0xfe70..=0xfefe | 0x10800..=0x10fff
+      | 0x1e800..=0x1efff
+  )
+
+  if not may_have_marks { return text }
+  text.replace("\u{200e}\u{2068}{spelling}\u{2069}\u{200e}", spelling)
 }
 
 test "a name changes nothing else in a sentence" (text: Text, rule: Rule) {
@@ -91,7 +104,10 @@ test "a name changes nothing else in a sentence" (text: Text, rule: Rule) {
 test "no character that's unsafe to print reaches a sentence" {
   for code in 0..=0xffff {
     if Char.of(u32(code)) is some(c) and c.is_unsafe_to_print() {
-      for rule in Rule.all { expect_harmless("Zoë{c}李", rule) }
+      for rule in Rule.all {
+        expect_harmless("Zoë{c}李", rule)
+        expect_harmless("\u{5d0}{c}\u{628}", rule)
+      }
     }
   }
 }
@@ -204,4 +220,11 @@ test "no letter of any script reorders a sentence" {
       expect message == "{c} isn't in the tree"
     }
   }
+}
+
+// A Hebrew hyphen, an Arabic question mark, an N'Ko digit and the rial's sign.
+test "a name can run from right to left without any letter" {
+  name = each("\u{5be}", "\u{61f}", "\u{7c1}", "\u{fdfc}")
+  expect "{TreeError.unknown_name(name)}"
+    == "\u{200e}\u{2068}{name}\u{2069}\u{200e} isn't in the tree"
 }
