@@ -2,6 +2,19 @@ expect "{Fraction.of(6, 27)}" == "2/9"
 expect "{Fraction.of(4, 4)} {Fraction.of(0, 7)}" == "1 0"
 expect Fraction.of(3, 3) == Fraction.one() and Fraction.of(0, 3) == Fraction.zero()
 
+test "a sum prints in lowest terms, in either order" {
+  (left, right, sum) = each(
+    (Fraction.of(1, 6), Fraction.of(1, 10), "4/15"),
+    (Fraction.of(1, 6), Fraction.of(1, 3), "1/2"),
+    (Fraction.of(2, 9), Fraction.of(1, 4), "17/36"),
+    (Fraction.of(5, 12), Fraction.of(7, 12), "1"),
+    (Fraction.zero(), Fraction.of(2, 9), "2/9"),
+    (Fraction.zero(), Fraction.zero(), "0"),
+  )
+
+  expect "{left.add(right)}" == sum and "{right.add(left)}" == sum
+}
+
 type Top = Int where 0 <= it <= 1000
 type Bottom = Int where 1 <= it <= 1000
 
