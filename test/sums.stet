@@ -43,6 +43,29 @@ fn check_mixed_branches(branches: Int) {
   check_sum(two_generations(branches, parents), :by_branch, "shuffled")
 }
 
+// Draws a tree that divides at `generations` generations. Its takers hang in groups of random sizes
+// from 1,000 members who pass down, so there are about a million, and they're entered in any order.
+fn drawn_tree(generations: Int, edit rng: random.Rng) -> Tree {
+  width = 1000 / (generations - 1)
+  var tree = Tree.new("0", can_receive: false), parents = List<Int>()
+  for n in 1..=width * (generations - 1) {
+    in_earlier_generations = (n - 1) / width * width
+    parent = if n <= width { 0 } else { in_earlier_generations - rng.below(width) }
+    tree.add("{n}", parent: "{parent}", can_receive: false)
+    parents.grow_by(rng.below(2000), n)
+  }
+
+  rng.shuffle(edit parents)
+  for n, parent in parents { tree.add("taker {n}", parent: "{parent}", can_receive: true) }
+  tree
+}
+
 fn main() {
   check_mixed_branches(1415)  // 1,001,820 recipients.
+
+  var rng = random.new(2)
+  for generations in [2, 3, 6, 20] {
+    tree = drawn_tree(generations, edit rng)
+    for rule in Rule.all { check_sum(tree, rule, "{generations} generations") }
+  }
 }
