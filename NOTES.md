@@ -11,6 +11,10 @@ here for Ben, Dee, Flo and Gus of the demo's family, by generation.
 - They have no share, like Kit, Hal or an unused fallback. The name is accepted, and they get
   nothing. Paying Kit would break rule 2 as well, and paying Hal, rule 3.
 
+How quickly should shares add up in a tree that divides at hundreds of generations? The owner asks
+for seconds at two generations, and lets thousands be slow. In between, the time grows with the
+depth, and README.md gives the figures.
+
 ## Rules that must always hold
 1. The shares, including any fallback recipient's, add up to exactly one.
 2. Nobody receives through a branch whose ancestor has already taken it.
@@ -65,6 +69,8 @@ here for Ben, Dee, Flo and Gus of the demo's family, by generation.
     together, with its letters in their own direction, and a table's columns line up.
 27. The package adds invisible direction marks only to a line with a right-to-left name, and their
     effect ends with that line. They're all that it adds, and a name that's returned as data has none.
+28. Adding up a million shares, one at a time, takes seconds in any order, unless the tree divides
+    at very many generations (see the question above).
 
 ## Other rules
 - By head doesn't count someone whose ancestor can receive.

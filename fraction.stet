@@ -56,8 +56,15 @@ pub fn Fraction.add(self, other: Fraction) -> Fraction {
     @bottom() * other.bottom(),
   )
 
-  numerator = @numerator.mul(other.denominator).add(other.numerator.mul(@denominator))
-  reduced(numerator, @denominator.mul(other.denominator))
+  // Only a factor that the denominators have in common can cancel. So if either is short, as a
+  // share's is beside a running total's, Euclid's algorithm never runs on two long numbers.
+  common = common_divisor(@denominator, other.denominator)
+  left = divide(@denominator, common).quotient
+  right = divide(other.denominator, common).quotient
+  sum = reduced(@numerator.mul(right).add(other.numerator.mul(left)), common)
+  proof quotients_are_coprime(@bottom(), other.bottom())
+  proof canceled_sum_is_coprime(self, other, left.value(), right.value(), common.value(), sum)
+  Fraction { numerator: sum.numerator, denominator: left.mul(right.mul(sum.denominator)) }
 }
 
 pub fn Fraction.mul(self, other: Fraction) -> Fraction {
@@ -108,9 +115,11 @@ fn reduced(numerator: Nat, denominator: Nat) -> Fraction {
 
 // Euclid's algorithm. `Nat.gcd` gives the same answer, but has no claim that a proof could use.
 fn common_divisor(a: Nat, b: Nat) -> Nat {
+  proved require b.value() > 0
+
   claim result.value() == gcd(a.value(), b.value())
 
-  var larger = a, smaller = b
+  var larger = b, smaller = divide(a, b).remainder
   while not smaller.is_zero() {
     invariant gcd(larger.value(), smaller.value()) == gcd(a.value(), b.value())
     decreases smaller.value()

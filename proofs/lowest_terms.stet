@@ -45,6 +45,56 @@ proof fn canceled_product_is_coprime(a: Int, b: Int, c: Int, d: Int, g: Int, h: 
   bottoms_multiply(a * c, d, b)
 }
 
+// The sum of a/(b * g) and c/(d * g) is (a * d + c * b)/(b * d * g). Once its top has been canceled
+// against g, which gives `sum`, nothing else cancels.
+proof fn canceled_sum_is_coprime(
+  left: Fraction,
+  right: Fraction,
+  b: Int,
+  d: Int,
+  g: Int,
+  sum: Fraction,
+) {
+  spec a = left.top()
+  spec c = right.top()
+  spec h = gcd(a * d + c * b, g)
+
+  require left.bottom() == b * g, right.bottom() == d * g, are_coprime(b, d)
+  require sum.top() * h == a * d + c * b
+
+  claim are_coprime(sum.top(), b * (d * sum.bottom()))
+
+  coprimes_swap(b, d)
+  cross_sum_is_coprime(a, b, c, d, g)
+  cross_sum_is_coprime(c, d, a, b, g)  // Now the top is coprime to b and d.
+  factors_are_coprime(sum.top(), b, h, 1)
+  factors_are_coprime(sum.top(), d, h, 1)  // It still is after canceling.
+  bottoms_multiply(sum.top(), d, sum.bottom())
+  bottoms_multiply(sum.top(), b, d * sum.bottom())
+}
+
+proof fn cross_sum_is_coprime(a: Int, b: Int, c: Int, d: Int, g: Int) {
+  require are_coprime(a, b * g), are_coprime(d, b), c >= 0
+
+  claim are_coprime(a * d + c * b, b)
+
+  factors_are_coprime(a, b, 1, g)
+  tops_multiply(a, d, b)
+  Weights { x, y } = bezout(a * d, b)
+  coprimes_make_one(a * d, b)
+  only_coprimes_make_one(a * d + c * b, b, x, y - c * x)
+}
+
+proof fn coprimes_swap(a: Int, b: Int) {
+  require are_coprime(a, b), a > 0
+
+  claim are_coprime(b, a)
+
+  Weights { x, y } = bezout(a, b)
+  coprimes_make_one(a, b)
+  only_coprimes_make_one(b, a, y, x)
+}
+
 proof fn factors_are_coprime(a: Int, b: Int, g: Int, h: Int) {
   require are_coprime(a * g, b * h), a >= 0, b > 0
 
