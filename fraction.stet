@@ -124,7 +124,27 @@ fn common_divisor(a: Nat, b: Nat) -> Nat {
     invariant gcd(larger.value(), smaller.value()) == gcd(a.value(), b.value())
     decreases smaller.value()
 
+    if larger.to_u64() is some(first) and smaller.to_u64() is some(second) {
+      return Nat.from_u64(short_common_divisor(first, second))
+    }
+
     remainder = divide(larger, smaller).remainder
+    larger = replace(edit smaller, remainder)
+  }
+
+  larger
+}
+
+// The same for numbers that fit in 64 bits, whose steps needn't allocate.
+fn short_common_divisor(a: u64, b: u64) -> u64 {
+  claim result == gcd(a, b)
+
+  var larger = a, smaller = b
+  while smaller > 0 {
+    invariant gcd(larger, smaller) == gcd(a, b)
+    decreases smaller
+
+    remainder = larger % smaller
     larger = replace(edit smaller, remainder)
   }
 
