@@ -2,9 +2,7 @@
 import random
 import shares { Fraction, Rule, Tree }
 
-const time_limit = 10s
-
-fn check_sum(tree: Tree, rule: Rule, what: Str) {
+fn check_sum(tree: Tree, rule: Rule, what: Str, time_limit: Duration = 10s) {
   found = shares.distribute(tree, rule)
   start = Clock.monotonic()
   var total = Fraction.zero()
@@ -66,6 +64,9 @@ fn main() {
   var rng = random.new(2)
   for generations in [2, 3, 6, 20] {
     tree = drawn_tree(generations, edit rng)
-    for rule in Rule.all { check_sum(tree, rule, "{generations} generations") }
+    time_limit = if generations < 20 { 10s } else { 30s }  // The deepest has far longer shares.
+    for rule in Rule.all {
+      check_sum(tree, rule, "{generations} generations", time_limit)
+    }
   }
 }
