@@ -44,6 +44,10 @@ internal fn spelled(name: Str) -> Text {
 
 // Whether any of a name runs from right to left.
 internal fn is_right_to_left(name: Str) -> Bool {
+  claim if result {
+    name.chars.remaining().any(c => is_in_right_to_left_block(Int(c)))
+  }
+
   not name.is_ascii() and name.chars.any(c => is_right_to_left_code(Int(c)))
 }
 
@@ -62,4 +66,9 @@ fn is_right_to_left_code(code: Int) -> Bool {
     | 0x10d28..=0x10d2f | 0x10d3a..=0x10e5f | 0x10e7f..=0x10eaa | 0x10ead..=0x10efc
     | 0x10f00..=0x10f45 | 0x10f51..=0x10f81 | 0x10f86..=0x10fff | 0x1e800..=0x1e8cf
     | 0x1e8d7..=0x1e943 | 0x1e94b..=0x1eeef | 0x1eef2..=0x1efff
+}
+
+// The blocks that Unicode keeps for right-to-left scripts. Only a claim uses this.
+spec fn is_in_right_to_left_block(code: Int) -> Bool {
+  code is 0x590..=0x8ff | 0xfb1d..=0xfdff | 0xfe70..=0xfefe | 0x10800..=0x10fff | 0x1e800..=0x1efff
 }
