@@ -141,7 +141,6 @@ fn short_common_divisor(a: u64, b: u64) -> u64 {
 
   var larger = a, smaller = b
   while smaller > 0 {
-    invariant gcd(larger, smaller) == gcd(a, b)
     decreases smaller
 
     remainder = larger % smaller

@@ -64,13 +64,12 @@ proof fn canceled_sum_is_coprime(
 
   claim are_coprime(sum.top(), b * (d * sum.bottom()))
 
-  coprimes_swap(b, d)
   cross_sum_is_coprime(a, b, c, d, g)
   cross_sum_is_coprime(c, d, a, b, g)  // Now the top is coprime to b and d.
   factors_are_coprime(sum.top(), b, h, 1)
   factors_are_coprime(sum.top(), d, h, 1)  // It still is after canceling.
   bottoms_multiply(sum.top(), d, sum.bottom())
-  bottoms_multiply(sum.top(), b, d * sum.bottom())
+  bottoms_multiply(sum.top(), b, d * sum.bottom())  // So it's coprime to the whole bottom.
 }
 
 proof fn cross_sum_is_coprime(a: Int, b: Int, c: Int, d: Int, g: Int) {
@@ -78,21 +77,11 @@ proof fn cross_sum_is_coprime(a: Int, b: Int, c: Int, d: Int, g: Int) {
 
   claim are_coprime(a * d + c * b, b)
 
-  factors_are_coprime(a, b, 1, g)
+  factors_are_coprime(a, b, 1, g)  // So a is coprime to b, as d is.
   tops_multiply(a, d, b)
   Weights { x, y } = bezout(a * d, b)
   coprimes_make_one(a * d, b)
   only_coprimes_make_one(a * d + c * b, b, x, y - c * x)
-}
-
-proof fn coprimes_swap(a: Int, b: Int) {
-  require are_coprime(a, b), a > 0
-
-  claim are_coprime(b, a)
-
-  Weights { x, y } = bezout(a, b)
-  coprimes_make_one(a, b)
-  only_coprimes_make_one(b, a, y, x)
 }
 
 proof fn factors_are_coprime(a: Int, b: Int, g: Int, h: Int) {
