@@ -1,16 +1,6 @@
 # Notes
 
 ## Open questions about the spec
-Should the person named for the odd cent ever get more than their due, rounded up? The ticket says
-that "what's left over goes to the person named", but it doesn't lift rules 15 and 16. So those are
-kept, and rule 21 gives the person named as much as they allow. That matters in three cases, shown
-here for Ben, Dee, Flo and Gus of the demo's family, by generation.
-- Several units are left over. The person named gets one. Paying 4 with Ben named gives 2, 1, 1 and
-  0. All that's left would give Ben 4, on a due of 1 1/3.
-- Their due is a whole number. They get just that. Paying 3 with Ben named gives 1, 1, 1 and 0.
-- They have no share, like Kit, Hal or an unused fallback. The name is accepted, and they get
-  nothing. Paying Kit would break rule 2 as well, and paying Hal, rule 3.
-
 How quickly should shares add up in a tree that divides at hundreds of generations? The owner asks
 for seconds at two generations, and lets thousands be slow. In between, the time grows with the
 depth, and README.md gives the figures.

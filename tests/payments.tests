@@ -192,3 +192,14 @@ test "an account is restored by repeating its payments, and not by paying their 
   expect amounts_in(in_turn.paid.allotments) == [2, 1, 1, 0, 0]
   expect pay(edit at_once, 4) == [2, 2, 0, 0, 0]
 }
+
+test "a larger amount can pay someone less if it's paid once, but not in an account" {
+  tree = outline("Ada\n  Ben*\n  Cy*\n  Eve\n    Flo*\n    Gus*\n    Ivy*")
+  found = shares.distribute(tree, :by_branch)
+  expect amounts_in(found.pay(1003).allotments) == [334, 334, 112, 112, 111]
+  expect amounts_in(found.pay(1004).allotments) == [335, 335, 112, 111, 111]
+
+  var account = found.open_account()
+  expect pay(edit account, 1003) == [335, 335, 111, 111, 111]
+  expect pay(edit account, 1) == [0, 0, 1, 0, 0]
+}
