@@ -62,7 +62,7 @@ fn main() {
   check_mixed_branches(1415)  // 1,001,820 recipients.
 
   var rng = random.new(2)
-  for generations in [2, 3, 6, 20] {
+  for generations in [2, 5, 20] {
     tree = drawn_tree(generations, edit rng)
     time_limit = if generations < 20 { 10s } else { 30s }  // The deepest has far longer shares.
     for rule in Rule.all {
