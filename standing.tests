@@ -1,4 +1,4 @@
-import ./samples { family, outline }
+import ./tests/samples { family, outline }
 
 fn names_with(tree: Tree, wanted: Standing) -> List<Text> {
   var names = List<Text>()

@@ -1,6 +1,6 @@
 // What a reader sees when a name is written from right to left.
 import shares { Rule, Tree }
-import /samples { outline }
+import ./samples { outline }
 import ./viewer { Viewer }
 
 // These are escaped, so that an editor doesn't reorder this file's own lines.

@@ -1,6 +1,6 @@
 // Naming who gets the odd unit, as a caller sees it.
 import shares { Allotment, Distribution, PaymentError, Payout, Rule, UnknownName }
-import /samples { family, outline }
+import ./samples { family, outline }
 
 const most = 1_000_000_000_000_000_000
 

@@ -1,6 +1,6 @@
 // Paying in whole units, as a caller sees it.
 import shares { Account, Allotment, PaymentError, Rule }
-import /samples { family, outline }
+import ./samples { family, outline }
 
 const most = 1_000_000_000_000_000_000
 

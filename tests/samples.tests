@@ -1,5 +1,5 @@
 // Trees for the tests.
-import ./tree { Tree }
+import shares { Tree }
 
 // Builds a tree from an outline that's indented by two spaces for each generation. A name that ends
 // in * can receive.
@@ -34,3 +34,23 @@ pub fn family() -> Tree {
         Ivy
     """)
 }
+
+// The family, after Gus has left his portion to three successors.
+pub fn larger_family() -> Tree {
+  outline("""
+    Ada
+      Ben*
+        Kit*
+      Cy
+        Dee*
+      Eve
+        Flo*
+        Gus
+          Ivy*
+          Jo*
+          Lee*
+      Hal
+    """)
+}
+
+pub fn family_with_one_paid_branch() -> Tree { outline("Ada\n  Eve\n    Flo*\n    Gus*\n  Hal") }
