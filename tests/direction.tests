@@ -1,7 +1,9 @@
 // What a reader sees when a name is written from right to left.
-import shares { Rule, Tree }
+import shares { Rule, Tree, TreeError }
+import unicode
 import ./samples { outline }
-import ./viewer { Viewer }
+import ./sentences { sentences_about, spelling_of }
+import ./viewer { Viewer, has_right_to_left_letter, without_marks }
 
 // These are escaped, so that an editor doesn't reorder this file's own lines.
 const david = "\u{5d3}\u{5d5}\u{5d3}"
@@ -93,4 +95,108 @@ test "other names get no marks" {
     given = name.replace("Flo", "Zoë").replace("Dee", "李").replace("Gus", "Gus\u{200f}")
     expect found.explain(given) == plain.explain(name)?.replace("Flo", "Zoë").replace("Dee", "李")
   }
+}
+
+// A few of these in a row make a name that can start and end with any kind of character.
+table NamePart   | text: Str {
+  hebrew         | "\u{5d0}\u{5d1}"
+  arabic         | "\u{628}\u{62f}"
+  thaana         | "\u{780}\u{781}"
+  adlam          | "\u{1e900}\u{1e923}"
+  latin          | "ab"
+  chinese        | "李"
+  number         | "12"
+  arabic_number  | "\u{661}\u{662}"
+  persian_number | "\u{6f1}\u{6f2}"
+  hebrew_vowel   | "\u{5b8}"
+  space          | " "
+  period         | "."
+  apostrophe     | "'"
+  left_mark      | "\u{200e}"
+  right_mark     | "\u{200f}"
+  arabic_mark    | "\u{61c}"
+  right_override | "\u{202e}"
+  isolate_start  | "\u{2068}"
+  isolate_end    | "\u{2069}"
+  line_break     | "\n"
+}
+
+type NameParts = List<NamePart> where it.size <= 5
+
+fn name_from(parts: NameParts) -> Text { parts.map(part => part.text).join("") }
+
+// `pattern` is the same text with the Latin names X and Y. Each name has to be displayed just where
+// its letter is, and as it would be on a line of its own.
+fn expect_in_place(text: Str, pattern: Str, x: Str, y: Str) {
+  written = pattern.replace("X", x).replace("Y", y)
+  expect without_marks(text) == written
+  for index, line in written.lines() {
+    if not has_right_to_left_letter(line) { expect text.lines()[index] == line }
+  }
+
+  alone = Viewer.first_letter
+  seen = pattern.replace("X", alone.show(x)).replace("Y", alone.show(y))
+  for kind in Viewer.all { expect kind.show(text) == seen }
+}
+
+test "no name reorders a sentence" (first: NameParts, second: NameParts, rule: Rule) {
+  (x, y) = (name_from(first), name_from(second))
+  if x == y { return }
+  patterns = sentences_about("X", rule, relative: "Y")
+  for index, text in sentences_about(x, rule, relative: y) {
+    expect_in_place(text, patterns[index], spelling_of(x), spelling_of(y))
+  }
+}
+
+test "no name reorders a table, or moves its columns" (first: NameParts, second: NameParts) {
+  (x, y) = (name_from(first), name_from(second))
+  if x == y { return }
+  var tree = Tree.new("Ada", can_receive: false)
+  tree.add(x, parent: "Ada", can_receive: true)
+  tree.add("Eve", parent: "Ada", can_receive: false)
+  tree.add("Flo", parent: "Eve", can_receive: true)
+  tree.add(y, parent: "Eve", can_receive: true)
+  expect_table("{shares.compare(tree)}", spelling_of(x), spelling_of(y), [
+    ("X", "1/2        1/3      1/2            by branch or by generation"),
+    ("Flo", "1/4        1/3      1/4            by head"),
+    ("Y", "1/4        1/3      1/4            by head"),
+  ])
+
+  nobody = Tree.new("Ada", can_receive: false)
+  expect_table("{shares.compare(nobody, fallback: x)}", spelling_of(x), spelling_of(y), [
+    ("X (fallback)", "1          1        1              any rule"),
+  ])
+}
+
+// Each row is its first cell, with X or Y for a name, and the rest of its line.
+fn expect_table(text: Str, x: Str, y: Str, rows: List<(Str, Str)>) {
+  lines = [("recipient", "by branch  by head  by generation  best off")] + rows
+  widths = lines.map(((who, _)) => unicode.display_width(who.replace("X", x).replace("Y", y)))
+  widest = widths.max() else panic("there's a heading")
+  var pattern = ""
+  for index, (who, rest) in lines {
+    pattern.add("{who}{" ".repeat(widest - widths[index])}  {rest}\n")
+  }
+
+  expect_in_place(text, pattern, x, y)
+}
+
+test "no letter of any script reorders a sentence" {
+  for code in 0..=0x10ffff {
+    c = Char.of(u32(code)) else continue
+    if not unicode.is_letter(c) { continue }
+    message = "{TreeError.unknown_name("{c}")}"
+    if has_right_to_left_letter("{c}") {
+      expect_in_place(message, "X isn't in the tree", "{c}", "")
+    } else {
+      expect message == "{c} isn't in the tree"
+    }
+  }
+}
+
+// A Hebrew hyphen, an Arabic question mark, an N'Ko digit and the rial's sign.
+test "a name can run from right to left without any letter" {
+  name = each("\u{5be}", "\u{61f}", "\u{7c1}", "\u{fdfc}")
+  expect "{TreeError.unknown_name(name)}"
+    == "\u{200e}\u{2068}{name}\u{2069}\u{200e} isn't in the tree"
 }
