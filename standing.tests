@@ -1,4 +1,4 @@
-import ./tests/samples { family, outline }
+import ./tests/helpers/samples { family, outline }
 
 fn names_with(tree: Tree, wanted: Standing) -> List<Text> {
   var names = List<Text>()

@@ -1,8 +1,7 @@
 // A payment should take time in step with the number of recipients, whatever the amount, and
 // however many payments came before it.
 import shares { Allotment, Distribution, Payout, Tree }
-
-const most = 1_000_000_000_000_000_000
+import /tests/helpers/limits { most }
 
 fn check(holds: Bool, what: Str) {
   if not holds { panic("expected that {what}") }

@@ -1,6 +1,6 @@
 // Comparing the rules, and the table that shows them side by side.
 import shares { ComparedShare, Comparison, Fraction, compare }
-import ./samples { family, outline }
+import ./helpers/samples { family, outline }
 
 test "a comparison is printed as a table" {
   expect "{compare(family())}" == """

@@ -1,8 +1,8 @@
 // What a reader sees when a name is written from right to left.
 import shares { Rule, Tree, TreeError }
 import unicode
-import ./samples { outline }
-import ./sentences { sentences_about, spelling_of }
+import ./helpers/samples { outline }
+import ./helpers/sentences { sentences_about, spelling_of }
 import ./viewer { Viewer, has_right_to_left_letter, without_marks }
 
 // These are escaped, so that an editor doesn't reorder this file's own lines.

@@ -1,6 +1,6 @@
 // Who gets which share, as a caller sees it.
 import shares { Fraction, NoRecipient, Rule, Share, Tree, distribute }
-import ./samples { family, outline }
+import ./helpers/samples { family, outline }
 
 fn summary(tree: Tree, rule: Rule) -> Text {
   distribute(tree, rule).shares.map(share => "{share.recipient} {share.fraction}").join(", ")

@@ -1,6 +1,6 @@
 // What each member is told about their share.
 import shares { Rule, distribute }
-import ./samples { family, family_with_one_paid_branch, larger_family, outline }
+import ./helpers/samples { family, family_with_one_paid_branch, larger_family, outline }
 
 test "a taker's explanation shows the working" {
   expect distribute(family(), :by_generation).explain("Flo") == """

@@ -1,17 +1,13 @@
 // Naming who gets the odd unit, as a caller sees it.
 import shares { Allotment, Distribution, PaymentError, Payout, Rule, UnknownName }
-import ./samples { family, outline }
-
-const most = 1_000_000_000_000_000_000
-
-fn amounts_in(allotments: [Allotment]) -> List<Int> { allotments.map(paid => paid.amount) }
+import ./helpers/limits { most }
+import ./helpers/payouts { amounts_in, last_line }
+import ./helpers/samples { family, outline }
 
 // The amounts for Ben, Dee, Flo and Gus.
 fn favoring(name: Str, rule: Rule, amount: Int) -> List<Int> {
   amounts_in(shares.distribute(family(), rule).pay_favoring(amount, name).allotments)
 }
-
-fn last_line(text: Text?) -> Text { text?.lines().last() else panic("there's an explanation") }
 
 test "the person named goes ahead of whoever lost most, and the payout says so" {
   payout = shares.distribute(family(), :by_generation).pay_favoring(100, "Gus")

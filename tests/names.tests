@@ -1,7 +1,7 @@
 // A name can be any text, so these check what it can do to the sentences that it's printed in.
 // The order in which a line is displayed is tested in direction.tests.
 import shares { Fraction, Rule, Tree }
-import ./sentences { sentences_about, spelling_of }
+import ./helpers/sentences { sentences_about, spelling_of }
 
 test "a name can't add a step to someone else's explanation" {
   forger = "Eve takes 1, undivided.\n  Mal"

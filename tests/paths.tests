@@ -1,6 +1,6 @@
 // The steps from the root to each recipient.
 import shares { Fraction, Rule, Step, Tree, distribute }
-import ./samples { family, family_with_one_paid_branch, larger_family, outline }
+import ./helpers/samples { family, family_with_one_paid_branch, larger_family, outline }
 
 fn steps_to(name: Str, rule: Rule, tree: Tree = family()) -> List<Text> {
   path = distribute(tree, rule).path_of(name) else panic("{name} takes")

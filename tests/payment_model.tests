@@ -3,8 +3,7 @@
 // by searching, and hands out units one at a time.
 import big { Integer }
 import shares { Allotment, Distribution, Rule, Tree }
-
-const most = 1_000_000_000_000_000_000
+import ./helpers/limits { most }
 
 // A share, as `weight` parts of a `whole` that's the same for everyone.
 data Stake { weight: Integer, whole: Integer }

@@ -1,10 +1,8 @@
 // Paying in whole units, as a caller sees it.
 import shares { Account, Allotment, PaymentError, Rule }
-import ./samples { family, outline }
-
-const most = 1_000_000_000_000_000_000
-
-fn amounts_in(allotments: [Allotment]) -> List<Int> { allotments.map(paid => paid.amount) }
+import ./helpers/limits { most }
+import ./helpers/payouts { amounts_in, last_line }
+import ./helpers/samples { family, outline }
 
 fn once(rule: Rule, amount: Int) -> List<Int> {
   amounts_in(shares.distribute(family(), rule).pay(amount).allotments)
@@ -52,8 +50,6 @@ test "an amount out of range isn't paid" {
 
 expect "{PaymentError.amount_out_of_range(-1)}"
   == "an amount has to be from 0 to 10^18, and -1 isn't"
-
-fn last_line(text: Text?) -> Text { text?.lines().last() else panic("there's an explanation") }
 
 test "a payout adds a line to a recipient's explanation" {
   payout = shares.distribute(family(), :by_generation).pay(25000000)
