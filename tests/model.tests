@@ -2,6 +2,7 @@
 // its own tree and its own arithmetic, and calls nothing of the package's.
 import big { Nat }
 import shares { Comparison, Distribution, Fraction, Rule, Share, Step, Tree }
+import ./helpers/drawing { Row, drawn_rows, tree_of }
 
 data Person { name: Text, can_receive: Bool, successors: List<Person> }
 
@@ -151,9 +152,6 @@ fn model_derivation(root: Person, rule: Rule, taker: Str) -> Text {
 
 fn title_of(rule: Rule) -> Text { rule.name.replace("_", " ") }
 
-// A member is named for its position. The root comes first, and its `parent` isn't used.
-data Row { parent: Int, can_receive: Bool }
-
 fn person_at(rows: [Row], position: Int) -> Person {
   var successors = List<Person>()
   for later in position + 1..rows.size {
@@ -161,15 +159,6 @@ fn person_at(rows: [Row], position: Int) -> Person {
   }
 
   Person { name: "{position}", can_receive: rows[position].can_receive, successors }
-}
-
-fn tree_of(rows: [Row]) -> Tree {
-  var tree = Tree.new("0", rows[0].can_receive)
-  for position in 1..rows.size {
-    tree.add("{position}", "{rows[position].parent}", rows[position].can_receive)
-  }
-
-  tree
 }
 
 fn expect_true_path(root: Person, rule: Rule, share: Share, path: [Step]) {
@@ -315,45 +304,30 @@ test "every tree of up to six members agrees with the model" {
   try_every_tree(edit rows, 6)
 }
 
-// Parents are recent members, and only a third can receive, so that shares travel a long way down.
 test "larger trees agree with the model" (picks: List<(u8, u8)>) {
-  var rows: List<Row> = [Row { parent: 0, can_receive: false }]
-  for (back, mark) in picks {
-    parent = rows.size - 1 - Int(back) % min(rows.size, 6)
-    rows.push(Row { parent, can_receive: mark % 3 == 2 })
-  }
-
-  expect_agreement(rows)
+  expect_agreement(drawn_rows(picks, :anywhere))
 }
 
 type Picks = List<(u8, u8)> where it.size <= 40
 
-// In the trees above, an early taker often closes off everyone after them. Here only those with no
-// successors can receive, so paths are long, and portions are pooled again and again.
 test "trees with their takers at the bottom agree with the model" (picks: Picks) {
-  var rows: List<Row> = [Row { parent: 0, can_receive: false }]
-  for (back, mark) in picks {
-    parent = rows.size - 1 - Int(back) % min(rows.size, 6)
-    rows[parent].can_receive = false
-    rows.push(Row { parent, can_receive: mark % 4 != 3 })
-  }
-
-  expect_agreement(rows)
+  expect_agreement(drawn_rows(picks, :at_the_bottom))
 }
 
 test "empty branches change nothing, wherever they're added" (picks: List<(u8, u8, u8?)>) {
-  var plain = Tree.new("0", can_receive: false), padded = copy plain
+  rows = drawn_rows(picks.map(((back, mark, _)) => (back, mark)), :anywhere)
+  plain = tree_of(rows)
+  var padded = Tree.new("0", can_receive: false)
   var names: List<Text> = ["0"]
-  for index, (back, mark, padding) in picks {
+  for index, (_, _, padding) in picks {
     if padding is some(pick) {
       padded.add("empty {index}", parent: names[Int(pick) % names.size], can_receive: false)
       names.push("empty {index}")
     }
 
-    parent = index - Int(back) % min(index + 1, 6)
-    plain.add("{index + 1}", "{parent}", can_receive: mark % 3 == 2)
-    padded.add("{index + 1}", "{parent}", can_receive: mark % 3 == 2)
-    names.push("{index + 1}")
+    position = index + 1
+    padded.add("{position}", "{rows[position].parent}", rows[position].can_receive)
+    names.push("{position}")
   }
 
   expect shares.compare(padded, fallback: "State") == shares.compare(plain, fallback: "State")

@@ -1,8 +1,9 @@
-// Compares payments with a slow, plain model that's written from the ticket's words. It starts from
+// Compares payments with a slow, plain model of the rules for paying in NOTES.md. It starts from
 // the package's shares, which model.tests checks. It never divides or sorts: it finds each number
 // by searching, and hands out units one at a time.
 import big { Integer }
 import shares { Allotment, Distribution, Rule, Tree }
+import ./helpers/drawing { drawn_rows, tree_of }
 import ./helpers/limits { most }
 
 // A share, as `weight` parts of a `whole` that's the same for everyone.
@@ -203,20 +204,8 @@ fn amount_of(drawn: Drawn) -> Int {
   }
 }
 
-// Its members' names are the numbers from 0 to `picks.size`.
-fn tree_of(picks: Picks) -> Tree {
-  var tree = Tree.new("0", can_receive: false)
-  for index, (back, mark) in picks {
-    parent = index - Int(back) % min(index + 1, 6)
-    tree.mark("{parent}", can_receive: false)
-    tree.add("{index + 1}", "{parent}", can_receive: mark % 4 != 3)
-  }
-
-  tree
-}
-
 test "generated payments agree with the model" (picks: Picks, rule: Rule, payments: Payments) {
-  found = shares.distribute(tree_of(picks), rule, fallback: "State")
+  found = shares.distribute(tree_of(drawn_rows(picks, :at_the_bottom)), rule, fallback: "State")
   expect_agreement(found, payments.map(amount_of))
 }
 
@@ -225,7 +214,7 @@ test "generated payments with a name agree with the model" (
   rule: Rule,
   drawn: Drawn,
 ) {
-  found = shares.distribute(tree_of(picks), rule, fallback: "State")
+  found = shares.distribute(tree_of(drawn_rows(picks, :at_the_bottom)), rule, fallback: "State")
   for member in 0..=picks.size { expect_named_agreement(found, amount_of(drawn), "{member}") }
 }
 
