@@ -1,7 +1,7 @@
 // What a reader sees when a name is written from right to left.
 import shares { Rule, Tree, TreeError }
 import unicode
-import ./helpers/samples { outline }
+import ./helpers/samples { family, family_with, outline }
 import ./helpers/sentences { sentences_about, spelling_of }
 import ./viewer { Viewer, has_right_to_left_letter, without_marks }
 
@@ -12,12 +12,6 @@ const tamar = "\u{5ea}\u{5de}\u{5e8}"
 const badr = "\u{628}\u{62f}\u{631}"
 
 fn backward(name: Str) -> Text { name.char_list().reversed().map(c => "{c}").join("") }
-
-fn family_with(renamed: [(Str, Str)]) -> Tree {
-  var text = "Ada\n  Ben*\n    Kit*\n  Cy\n    Dee*\n  Eve\n    Flo*\n    Gus*\n  Hal"
-  for (before, after) in renamed { text = text.replace(before, after) }
-  outline(text)
-}
 
 test "each share is displayed under its heading" {
   (name, seen) = each(
@@ -90,8 +84,8 @@ test "other names get no marks" {
 
   rule = each(Rule.all)
   found = shares.distribute(tree, rule)
-  plain = shares.distribute(family_with([]), rule)
-  for name in ["Ada", "Ben", "Kit", "Cy", "Dee", "Eve", "Flo", "Gus", "Hal"] {
+  plain = shares.distribute(family(), rule)
+  for name in ["Ada", "Ben", "Kit", "Cy", "Dee", "Eve", "Flo", "Gus", "Hal", "Ivy"] {
     given = name.replace("Flo", "Zoë").replace("Dee", "李").replace("Gus", "Gus\u{200f}")
     expect found.explain(given) == plain.explain(name)?.replace("Flo", "Zoë").replace("Dee", "李")
   }

@@ -20,8 +20,11 @@ pub fn outline(text: Str) -> Tree {
 fn name_in(line: Str) -> Str { line.trim().trim_suffix("*") }
 
 // A family with each kind of standing, for which the three rules all differ.
-pub fn family() -> Tree {
-  outline("""
+pub fn family() -> Tree { family_with([]) }
+
+// The family, with the first name of each pair changed to the second.
+pub fn family_with(renamed: [(Str, Str)]) -> Tree {
+  var text = """
     Ada
       Ben*
         Kit*
@@ -32,7 +35,10 @@ pub fn family() -> Tree {
         Gus*
       Hal
         Ivy
-    """)
+    """
+
+  for (before, after) in renamed { text = text.replace(before, after) }
+  outline(text)
 }
 
 // The family, after Gus has left his portion to three successors.
