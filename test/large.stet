@@ -1,10 +1,7 @@
 // Runs very wide and very deep trees through the package, which has no limit on either.
 import big { Nat }
 import shares { Fraction, Rule, Tree }
-
-fn check(holds: Bool, what: Str) {
-  if not holds { panic("expected that {what}") }
-}
+import /tests/helpers/scripts { add_growing_branches, check }
 
 fn check_totals(tree: Tree, recipients: Int) {
   comparison = shares.compare(tree)
@@ -16,16 +13,9 @@ fn check_totals(tree: Tree, recipients: Int) {
   }
 }
 
-// Branch n has n successors who take, so every branch has a different denominator.
 fn check_wide(branches: Int) {
   var tree = Tree.new("root", can_receive: false)
-  for branch in 1..=branches {
-    tree.add("{branch}", parent: "root", can_receive: false)
-    for n in 0..branch {
-      tree.add("{branch}.{n}", parent: "{branch}", can_receive: true)
-    }
-  }
-
+  add_growing_branches(edit tree, "root", branches, :branch_by_branch)
   check_totals(tree, branches * (branches + 1) / 2)
 }
 

@@ -2,10 +2,7 @@
 // however many payments came before it.
 import shares { Allotment, Distribution, Payout, Tree }
 import /tests/helpers/limits { most }
-
-fn check(holds: Bool, what: Str) {
-  if not holds { panic("expected that {what}") }
-}
+import /tests/helpers/scripts { add_growing_branches, check }
 
 // A line of descent that loses two thirds at each generation, and then has `branches` branches, of
 // which the nth has n takers. The branches take turns in the list, so that it's far from sorted.
@@ -16,16 +13,7 @@ fn spread(generations: Int, branches: Int) -> Distribution {
     tree.add("{n}", parent: "{n - 1}", can_receive: false)
   }
 
-  for branch in 1..=branches {
-    tree.add("branch {branch}", parent: "{generations}", can_receive: false)
-  }
-
-  for n in 1..=branches {
-    for branch in n..=branches {
-      tree.add("{branch}.{n}", parent: "branch {branch}", can_receive: true)
-    }
-  }
-
+  add_growing_branches(edit tree, "{generations}", branches, :in_turns)
   shares.distribute(tree, :by_branch)
 }
 

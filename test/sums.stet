@@ -1,6 +1,7 @@
 // Adding up a million shares, one at a time, should take seconds in any order.
 import random
 import shares { Fraction, Rule, Tree }
+import /tests/helpers/scripts { Order, add_growing_branches }
 
 fn check_sum(tree: Tree, rule: Rule, what: Str, time_limit: Duration = 10s) {
   found = shares.distribute(tree, rule)
@@ -18,27 +19,14 @@ fn check_sum(tree: Tree, rule: Rule, what: Str, time_limit: Duration = 10s) {
   }
 }
 
-// The root has `branches` successors. Each item of `parents` adds a taker under that one.
-fn two_generations(branches: Int, parents: [Int]) -> Tree {
-  var tree = Tree.new("0", can_receive: false)
-  for branch in 1..=branches { tree.add("{branch}", parent: "0", can_receive: false) }
-  for n, parent in parents { tree.add("taker {n}", parent: "{parent}", can_receive: true) }
-  tree
-}
-
 // Branch n has n takers. Unless they're listed together, the total's denominator soon has every
 // branch's size as a factor, and hundreds of digits.
 fn check_mixed_branches(branches: Int) {
-  var parents = List<Int>()
-  for n in 1..=branches {
-    for branch in n..=branches { parents.push(branch) }
+  for order in [Order.in_turns, :shuffled] {
+    var tree = Tree.new("root", can_receive: false)
+    add_growing_branches(edit tree, "root", branches, order)
+    check_sum(tree, :by_branch, order.name)
   }
-
-  check_sum(two_generations(branches, parents), :by_branch, "entered in turns")
-
-  var rng = random.new(1)
-  rng.shuffle(edit parents)
-  check_sum(two_generations(branches, parents), :by_branch, "shuffled")
 }
 
 // Draws a tree that divides at `generations` generations. Its takers hang in groups of random sizes
