@@ -42,6 +42,15 @@ test "a fallback's name is displayed before the word that marks them" {
   ]
 }
 
+test "a table puts the marks around a name as it's spelled, and gives them no room" {
+  table = "{shares.compare(outline("Ada"), fallback: "\u{5d3}\u{200f}\u{5d5}\u{1b}")}"
+  printed = "\u{200e}\u{2068}\u{5d3}\u{5d5}\u{fffd}\u{2069}\u{200e}"
+  expect table.lines() == [
+    "recipient       by branch  by head  by generation  best off",
+    "{printed} (fallback)  1          1        1              any rule",
+  ]
+}
+
 test "an explanation doesn't swap who takes with who gets nothing" {
   found = shares.distribute(family_with([("Ben", moshe), ("Kit", tamar)]), each(Rule.all))
   expect each(Viewer.all).show(found.explain(tamar) else panic("it's a member"))
@@ -193,4 +202,10 @@ test "a name can run from right to left without any letter" {
   name = each("\u{5be}", "\u{61f}", "\u{7c1}", "\u{fdfc}")
   expect "{TreeError.unknown_name(name)}"
     == "\u{200e}\u{2068}{name}\u{2069}\u{200e} isn't in the tree"
+}
+
+test "a name that's only Arabic digits gets no marks" {
+  var tree = family(), message = ""
+  tree.mark("\u{661}\u{662}", can_receive: true) catch e { message = "{e}" }
+  expect message == "\u{661}\u{662} isn't in the tree"
 }

@@ -42,6 +42,16 @@ test "by generation, what's left is pooled again at each generation" {
   expect summary(tree, :by_generation) == "Ben 1/3, Dee 2/9, Flo 4/27, Ivy 4/27, Jo 4/27"
 }
 
+test "marking someone as unable treats them as gone, which can move another branch's share" {
+  var tree = outline("Ada\n  Ben*\n    Kit*\n    Lee*\n    Max*\n  Cy\n    Dee*")
+  expect summary(tree, :by_generation) == "Ben 1/2, Dee 1/2"
+  tree.mark("Ben", can_receive: false)
+  expect summary(tree, :by_generation) == "Kit 1/4, Lee 1/4, Max 1/4, Dee 1/4"
+  expect summary(tree, :by_branch) == "Kit 1/6, Lee 1/6, Max 1/6, Dee 1/2"
+  tree.mark("Ben", can_receive: true)
+  expect summary(tree, :by_generation) == "Ben 1/2, Dee 1/2"
+}
+
 test "a tree with no recipient and no fallback is refused" {
   expect distribute(outline(each("Ada", "Ada\n  Ben")), each(Rule.all)) fails :no_fallback
 }

@@ -61,6 +61,16 @@ test "someone with no share can be named, but is paid nothing" {
   expect payout.amount_of(name) == 0 and payout.explain(name, 2) == found.explain(name)
 }
 
+test "a fallback who is in the tree is named as a member" {
+  taking = shares.distribute(family(), :by_head, fallback: "Gus").pay_favoring(1001, "Gus")
+  expect amounts_in(taking.allotments) == [250, 250, 250, 251]
+  expect not taking.allotments.any(paid => paid.is_fallback)
+
+  left_out = shares.distribute(family(), :by_head, fallback: "Kit").pay_favoring(1001, "Kit")
+  expect amounts_in(left_out.allotments) == [251, 250, 250, 250] and left_out.amount_of("Kit") == 0
+  expect left_out.explain("Kit", 2) == "Kit receives nothing, because Ben takes their branch."
+}
+
 test "the fallback who receives is paid everything, whoever is named" {
   found = shares.distribute(outline("Ada\n  Ben"), each(Rule.all), "the library")
   expect found.pay_favoring(705, each("the library", "Ben")).allotments

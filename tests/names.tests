@@ -1,6 +1,7 @@
 // A name can be any text, so these check what it can do to the sentences that it's printed in.
 // The order in which a line is displayed is tested in direction.tests.
 import shares { Fraction, Rule, Tree }
+import ./helpers/payouts { amounts_in, last_line }
 import ./helpers/sentences { sentences_about, spelling_of }
 
 test "a name can't add a step to someone else's explanation" {
@@ -73,4 +74,19 @@ test "a name that's returned as data is exactly as it was given" (text: Text, ru
   expect found.path_of(name) is some([only]) and only.name == name
   expect found.share_of(name) == Fraction.one()
   expect found.pay(5).allotments[0].recipient == name and found.pay(5).amount_of(name) == 5
+}
+
+test "two names that print alike are two members" {
+  second = "Gus\u{200f}"
+  var tree = Tree.new("Ada", can_receive: false)
+  for name in ["Gus", second] { tree.add(name, parent: "Ada", can_receive: true) }
+  found = shares.distribute(tree, :by_branch)
+  expect found.explain("Gus") == found.explain(second)
+  expect found.shares.map(share => "{share.recipient} {share.fraction}")
+    == ["Gus 1/2", "{second} 1/2"]
+  expect amounts_in(found.pay(101).allotments) == [51, 50]
+
+  payout = found.pay_favoring(101, second)
+  expect amounts_in(payout.allotments) == [50, 51]
+  expect last_line(payout.explain(second, 2)) == "Gus is paid 0.51 of 1.01, rounded up."
 }

@@ -1,5 +1,5 @@
 // Paying in whole units, as a caller sees it.
-import shares { Account, Allotment, PaymentError, Rule }
+import shares { Account, Allotment, PaymentError, Rule, Tree }
 import ./helpers/limits { most }
 import ./helpers/payouts { amounts_in, last_line }
 import ./helpers/samples { family, outline }
@@ -27,6 +27,19 @@ test "a payout lists every recipient in order, even those paid nothing" {
   expect payout.total == 2
   expect payout.allotments.map(paid => (paid.recipient, paid.amount, paid.is_fallback))
     == [("Ben", 1, false), ("Dee", 1, false), ("Flo", 0, false), ("Gus", 0, false)]
+}
+
+test "shares are listed, and ties are broken, in the order that members were added" {
+  var tree = Tree.new("Ada", can_receive: false)
+  tree.add("Eve", parent: "Ada", can_receive: false)
+  tree.add("Gus", parent: "Eve", can_receive: true)
+  tree.add("Ben", parent: "Ada", can_receive: true)
+  tree.add("Flo", parent: "Eve", can_receive: true)
+  found = shares.distribute(tree, :by_head)
+  expect found.shares.map(share => "{share.recipient} {share.fraction}")
+    == ["Gus 1/3", "Ben 1/3", "Flo 1/3"]
+  expect amounts_in(found.pay(100).allotments) == [34, 33, 33]
+  expect amounts_in(found.pay(101).allotments) == [34, 34, 33]
 }
 
 test "a payout marks the fallback" {
@@ -178,6 +191,16 @@ test "an account marks the fallback" {
   expect account.pay(4).allotments
     == [Allotment { recipient: "State", amount: 4, is_fallback: true }]
   expect account.paid.allotments == [Allotment { recipient: "State", amount: 7, is_fallback: true }]
+}
+
+test "a copy of an account goes its own way" {
+  var original = shares.distribute(family(), :by_generation).open_account()
+  _ = original.pay(100)
+  var copied = copy original
+  expect pay(edit copied, 200) == [66, 45, 45, 44]
+  expect original.paid.total == 100 and amounts_in(original.paid.allotments) == [34, 22, 22, 22]
+  expect pay(edit original, 100) == [33, 23, 22, 22]
+  expect copied.paid.total == 300
 }
 
 test "an account is restored by repeating its payments, and not by paying their sum" {
