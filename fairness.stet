@@ -14,9 +14,9 @@ pub proof fn by_branch_is_fair(distribution: Distribution, a: Int, b: Int) {
   claim have_equal_sums(distribution.paid_in_branch(a), distribution.paid_in_branch(b))
 
   members = distribution.tree.members
-  distribution.branch_is_paid_its_amount(a)
-  distribution.branch_is_paid_its_amount(b)
-  siblings_are_even(members, distribution.amounts(), a, b)
+  distribution.branch_is_paid_its_weight(a)
+  distribution.branch_is_paid_its_weight(b)
+  siblings_are_even(members, distribution.weights(), a, b)
 }
 
 // By head, all takers get the same.
@@ -26,11 +26,11 @@ pub proof fn by_head_is_fair(distribution: Distribution, a: Share, b: Share) {
   claim a.fraction == b.fraction
 
   if anyone_can_receive(distribution.tree.members) {
-    distribution.share_is_amount(a)
-    distribution.shares_compare_as_amounts(a, b)
+    distribution.share_is_weight(a)
+    distribution.shares_compare_as_weights(a, b)
     heads_are_even(
       distribution.tree.members,
-      distribution.amounts(),
+      distribution.weights(),
       distribution.recipient_of(a),
       distribution.recipient_of(b),
     )
@@ -55,12 +55,12 @@ pub proof fn by_generation_is_fair(distribution: Distribution, a: Share, b: Shar
   if anyone_can_receive(members) {
     first = distribution.recipient_of(a)
     second = distribution.recipient_of(b)
-    distribution.share_is_amount(a)
-    distribution.shares_compare_as_amounts(a, b)
+    distribution.share_is_weight(a)
+    distribution.shares_compare_as_weights(a, b)
 
     // Within one generation they're equal, and from each generation to the next they can only fall.
-    generation_is_even(members, distribution.amounts(), first, second)
-    later_gets_no_more(members, distribution.amounts(), first, second)
+    generation_is_even(members, distribution.weights(), first, second)
+    later_gets_no_more(members, distribution.weights(), first, second)
   }
 }
 
@@ -80,10 +80,10 @@ pub proof fn by_generation_divides_what_is_left(distribution: Distribution, shar
 
   members = distribution.tree.members
   taker = distribution.recipient_of(share)
-  distribution.share_is_amount(share)
+  distribution.share_is_weight(share)
   distribution.paid_from_is_taken(generation)
   distribution.paid_branches_are_reached(generation)
-  rest_is_divided_evenly(members, distribution.amounts(), taker)
+  rest_is_divided_evenly(members, distribution.weights(), taker)
 }
 
 // The claims are written in terms of these definitions, which are never compiled.

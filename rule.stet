@@ -1,6 +1,6 @@
 // The rules of division. Each one gives every member a split, which turns the portion that reached
 // their parent into their own.
-import ./fraction { Fraction, add_up_to_one, bottom_is_common, sum_bottom, sum_in_units }
+import ./fraction { Fraction, add_up_to_one, bottom_is_common, sum_bottom, weights_add_up }
 import ./standing {
   Standing, are_standings, gets_portion, is_in_branch, passes_down, portion_comes_from_parent,
   portion_comes_through_head, portion_ends_at_taker, portion_goes_to_successor, takers, takes,

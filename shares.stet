@@ -4,9 +4,9 @@ pub module
 
 import unicode
 import ./fraction {
-  add_up_to_one, come_to_units, equal_ratios_agree, equal_values_are_equal_fractions,
-  have_equal_sums, one_is_largest, sum_bottom, sum_in_units, sum_top, units_keep_order,
-  units_make_one,
+  add_up_to_one, have_total_weight, equal_ratios_agree, equal_values_are_equal_fractions,
+  have_equal_sums, one_is_largest, sum_bottom, weights_add_up, sum_top, weights_keep_order,
+  weights_make_one,
 }
 import ./names { is_right_to_left, printable, spelled }
 import ./rounding {
@@ -15,10 +15,10 @@ import ./rounding {
   round_running,
 }
 import ./rule {
-  Split, amounts_of, are_amounts, are_portions, are_splits, at, branch_takes_its_amount,
+  Split, weights_of, are_weights, are_portions, are_splits, at, branch_takes_its_weight,
   count_passing_in, count_reached_in, count_reached_successors, count_takers_in, due_bottom,
   due_top, find_portions, find_splits, follows, generation_gets_what_is_left, generation_is_even,
-  heads_are_even, is_due, later_gets_no_more, portion_is_due, pooled_for, portions_are_amounts,
+  heads_are_even, is_due, later_gets_no_more, portion_is_due, pooled_for, portions_are_weights,
   reaching, rest_is_divided_evenly, siblings_are_even, sums_match, taken_before, taken_from,
   taken_in_branch, takers_get_the_whole, ways_for,
 }
@@ -34,9 +34,9 @@ part explanations
 part fairness
 part paths
 part payments
-part proofs/amounts
 part proofs/empty_branches
 part proofs/paths, proofs/payments
+part proofs/weights
 
 pub type Amount = rounding.Amount
 pub type Fraction = fraction.Fraction

@@ -1,15 +1,15 @@
-// Lemmas that order fractions, and turn a sum of them into a sum of whole numbers over a common
-// denominator.
+// Lemmas that order fractions, and turn a sum of them into a sum of weights, which are their
+// numerators over a common denominator.
 part of fraction
 
 // The numerator that a fraction has over the denominator `scale`.
-internal spec fn Fraction.units(self, scale: Int) -> Int { @top() * scale / @bottom() }
+internal spec fn Fraction.weight(self, scale: Int) -> Int { @top() * scale / @bottom() }
 
 internal proof fn bottom_is_common(fractions: [Fraction], index: Int) {
   require 0 <= index < fractions.size
 
   claim fractions[index].is_ratio(
-    fractions[index].units(sum_bottom(fractions)),
+    fractions[index].weight(sum_bottom(fractions)),
     sum_bottom(fractions),
   )
 
@@ -25,14 +25,14 @@ proof fn bottom_divides(fractions: [Fraction], index: Int) {
   if index < fractions.size - 1 { bottom_divides(fractions[..fractions.size - 1], index) }
 }
 
-internal proof fn sum_in_units(fractions: [Fraction], scale: Int) {
-  require every fraction in fractions { fraction.is_ratio(fraction.units(scale), scale) }
+internal proof fn weights_add_up(fractions: [Fraction], scale: Int) {
+  require every fraction in fractions { fraction.is_ratio(fraction.weight(scale), scale) }
   decreases fractions.size
 
   claim sum_top(fractions) * scale
-    == fractions.sum(fraction => fraction.units(scale)) * sum_bottom(fractions)
+    == fractions.sum(fraction => fraction.weight(scale)) * sum_bottom(fractions)
 
-  if fractions.size > 0 { sum_in_units(fractions[..fractions.size - 1], scale) }
+  if fractions.size > 0 { weights_add_up(fractions[..fractions.size - 1], scale) }
 }
 
 internal proof fn one_is_largest(a: Fraction, b: Fraction, c: Fraction) {
@@ -41,7 +41,13 @@ internal proof fn one_is_largest(a: Fraction, b: Fraction, c: Fraction) {
     or not (a.exceeds(c) or b.exceeds(c))
 }
 
-internal proof fn units_keep_order(a: Fraction, b: Fraction, first: Int, second: Int, scale: Int) {
+internal proof fn weights_keep_order(
+  a: Fraction,
+  b: Fraction,
+  first: Int,
+  second: Int,
+  scale: Int,
+) {
   require a.is_ratio(first, scale), b.is_ratio(second, scale), scale > 0
 
   claim if first == second { a == b }
@@ -52,29 +58,29 @@ internal proof fn units_keep_order(a: Fraction, b: Fraction, first: Int, second:
 
 internal proof fn equal_ratios_agree(
   fraction: Fraction,
-  units: Int,
+  weight: Int,
   scale: Int,
   top: Int,
   bottom: Int,
 ) {
-  require fraction.is_ratio(units, scale), top * scale == units * bottom, scale > 0
+  require fraction.is_ratio(weight, scale), top * scale == weight * bottom, scale > 0
 
   claim fraction.is_ratio(top, bottom)
 }
 
 // Whether the fractions add up to `total` over the denominator `scale`.
-internal spec fn come_to_units(fractions: [Fraction], total: Int, scale: Int) -> Bool {
+internal spec fn have_total_weight(fractions: [Fraction], total: Int, scale: Int) -> Bool {
   sum_top(fractions) * scale == total * sum_bottom(fractions)
 }
 
-internal proof fn units_make_one(
+internal proof fn weights_make_one(
   left: [Fraction],
   right: [Fraction],
   first: Int,
   second: Int,
   scale: Int,
 ) {
-  require come_to_units(left, first, scale), come_to_units(right, second, scale)
+  require have_total_weight(left, first, scale), have_total_weight(right, second, scale)
   require first + second == scale, scale > 0
 
   claim add_up_to_one(left + right)

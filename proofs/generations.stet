@@ -1,73 +1,73 @@
-// Proves that under every rule, the amounts that reach a generation are what the earlier ones left.
+// Proves that under every rule, the weights that reach a generation are what the earlier ones left.
 part of rule
 
 internal proof fn generation_gets_what_is_left(
   members: [Member],
   rule: Rule,
-  amounts: [Int],
+  weights: [Int],
   generation: Int,
 ) {
-  require are_amounts(members, rule, amounts), generation >= 0
+  require are_weights(members, rule, weights), generation >= 0
 
-  claim reaching(members, amounts, generation, members.size)
-      + taken_before(members, amounts, generation, members.size)
-    == at(amounts, 0)
+  claim reaching(members, weights, generation, members.size)
+      + taken_before(members, weights, generation, members.size)
+    == at(weights, 0)
 
   if rule is :by_head {
-    heads_get_all(members, amounts)
+    heads_get_all(members, weights)
   } else {
-    pools_pay_all(members, rule, amounts)
+    pools_pay_all(members, rule, weights)
   }
 
   if rule is not :by_generation {
-    branches_take_generation(members, rule, amounts, generation)
+    branches_take_generation(members, rule, weights, generation)
   } else if generation < members.size {
-    all_that_reaches_is_taken(members, amounts, generation)
+    all_that_reaches_is_taken(members, weights, generation)
   }
 
-  taken_before_or_from(members, amounts, generation, members.size)
+  taken_before_or_from(members, weights, generation, members.size)
 }
 
 // What's taken by those before position `end`, in the generations before this one.
-internal spec fn taken_before(members: [Member], amounts: [Int], generation: Int, end: Int) -> Int {
+internal spec fn taken_before(members: [Member], weights: [Int], generation: Int, end: Int) -> Int {
   range_list(0, end).sum(i => if takes(members, i) and generation_of(members, i) < generation {
-    at(amounts, i)
+    at(weights, i)
   } else {
     0
   })
 }
 
-proof fn taken_before_or_from(members: [Member], amounts: [Int], generation: Int, end: Int) {
+proof fn taken_before_or_from(members: [Member], weights: [Int], generation: Int, end: Int) {
   require end >= 0
   decreases end
 
-  claim taken_before(members, amounts, generation, end)
-      + taken_from(members, amounts, generation, end)
-    == range_list(0, end).sum(i => if takes(members, i) { at(amounts, i) } else { 0 })
+  claim taken_before(members, weights, generation, end)
+      + taken_from(members, weights, generation, end)
+    == range_list(0, end).sum(i => if takes(members, i) { at(weights, i) } else { 0 })
 
-  if end > 0 { taken_before_or_from(members, amounts, generation, end - 1) }
+  if end > 0 { taken_before_or_from(members, weights, generation, end - 1) }
 }
 
 // Each taker from a generation on is in exactly one of the branches that start there.
-proof fn branches_take_generation(members: [Member], rule: Rule, amounts: [Int], generation: Int) {
-  require rule is not :by_generation, are_amounts(members, rule, amounts), generation >= 0
+proof fn branches_take_generation(members: [Member], rule: Rule, weights: [Int], generation: Int) {
+  require rule is not :by_generation, are_weights(members, rule, weights), generation >= 0
 
-  claim taken_from(members, amounts, generation, members.size)
-    == reaching(members, amounts, generation, members.size)
+  claim taken_from(members, weights, generation, members.size)
+    == reaching(members, weights, generation, members.size)
 
   prove every head in 0..members.size {
-    taken_through(members, amounts, generation, head)
-      == if is_reached_in(members, generation, head) { at(amounts, head) } else { 0 }
+    taken_through(members, weights, generation, head)
+      == if is_reached_in(members, generation, head) { at(weights, head) } else { 0 }
   } by {
-    branch_takes_its_part(members, rule, amounts, generation, head)
+    branch_takes_its_part(members, rule, weights, generation, head)
   }
 
   sum_by_group(
     members.size,
     i => takes(members, i) and generation_of(members, i) >= generation,
     i => ancestor_in(members, generation, i),
-    i => at(amounts, i),
-    head => if is_reached_in(members, generation, head) { at(amounts, head) } else { 0 },
+    i => at(weights, i),
+    head => if is_reached_in(members, generation, head) { at(weights, head) } else { 0 },
   )
 }
 
@@ -87,10 +87,10 @@ spec fn descends_through(members: [Member], generation: Int, head: Int, position
     and ancestor_in(members, generation, position) == head
 }
 
-spec fn taken_through(members: [Member], amounts: [Int], generation: Int, head: Int) -> Int {
+spec fn taken_through(members: [Member], weights: [Int], generation: Int, head: Int) -> Int {
   range_list(0, members.size)
     .sum(i => if takes(members, i) and descends_through(members, generation, head, i) {
-      at(amounts, i)
+      at(weights, i)
     } else {
       0
     })
@@ -99,15 +99,15 @@ spec fn taken_through(members: [Member], amounts: [Int], generation: Int, head: 
 proof fn branch_takes_its_part(
   members: [Member],
   rule: Rule,
-  amounts: [Int],
+  weights: [Int],
   generation: Int,
   head: Int,
 ) {
-  require rule is not :by_generation, are_amounts(members, rule, amounts)
+  require rule is not :by_generation, are_weights(members, rule, weights)
   require generation >= 0, 0 <= head < members.size
 
-  claim taken_through(members, amounts, generation, head)
-    == if is_reached_in(members, generation, head) { at(amounts, head) } else { 0 }
+  claim taken_through(members, weights, generation, head)
+    == if is_reached_in(members, generation, head) { at(weights, head) } else { 0 }
 
   prove every i in 0..members.size {
     if takes(members, i) {
@@ -120,7 +120,7 @@ proof fn branch_takes_its_part(
   }
 
   if is_reached_in(members, generation, head) {
-    branch_takes_its_amount(members, rule, amounts, head)
+    branch_takes_its_weight(members, rule, weights, head)
   }
 }
 

@@ -1,4 +1,4 @@
-// Lemmas about the number of takers in a branch, and the amount that the branch gets by head.
+// Lemmas about the number of takers in a branch, and the weight that the branch gets by head.
 part of rule
 
 // Whether a member is joined to `head`, using only the links that those from position `from` on
@@ -83,59 +83,59 @@ proof fn taker_counts_alone(members: [Member], taker: Int) {
   )
 }
 
-// A member's amount is to the whole as their branch's takers are to all takers, since the counts in
+// A member's weight is to the whole as their branch's takers are to all takers, since the counts in
 // between cancel.
-proof fn amount_follows_heads(members: [Member], amounts: [Int], position: Int) {
-  require are_amounts(members, :by_head, amounts)
+proof fn weight_follows_heads(members: [Member], weights: [Int], position: Int) {
+  require are_weights(members, :by_head, weights)
   require 0 <= position < members.size, gets_portion(members, position)
   decreases position
 
-  claim at(amounts, position) * count_takers_in(members, 0)
-    == at(amounts, 0) * count_takers_in(members, position)
+  claim at(weights, position) * count_takers_in(members, 0)
+    == at(weights, 0) * count_takers_in(members, position)
 
   if position > 0 {
     parent = parent_of(members, position)
     portion_comes_from_parent(members, position)
-    amount_follows_heads(members, amounts, parent)
+    weight_follows_heads(members, weights, parent)
     someone_takes(members, parent)
   }
 }
 
-proof fn taker_gets_one_head(members: [Member], amounts: [Int], taker: Int) {
-  require are_amounts(members, :by_head, amounts), 0 <= taker < members.size, takes(members, taker)
+proof fn taker_gets_one_head(members: [Member], weights: [Int], taker: Int) {
+  require are_weights(members, :by_head, weights), 0 <= taker < members.size, takes(members, taker)
 
-  claim at(amounts, taker) * count_takers_in(members, 0) == at(amounts, 0)
+  claim at(weights, taker) * count_takers_in(members, 0) == at(weights, 0)
 
-  amount_follows_heads(members, amounts, taker)
+  weight_follows_heads(members, weights, taker)
   taker_counts_alone(members, taker)
 }
 
-proof fn heads_get_branch(members: [Member], amounts: [Int], head: Int) {
-  require are_amounts(members, :by_head, amounts)
+proof fn heads_get_branch(members: [Member], weights: [Int], head: Int) {
+  require are_weights(members, :by_head, weights)
   require 0 <= head < members.size, gets_portion(members, head)
 
-  claim taken_in_branch(members, amounts, head) == at(amounts, head)
+  claim taken_in_branch(members, weights, head) == at(weights, head)
 
   heads = count_takers_in(members, 0)
   someone_takes(members, 0)
-  amount_follows_heads(members, amounts, head)
+  weight_follows_heads(members, weights, head)
   prove every position in 0..members.size {
-    if takes(members, position) { at(amounts, position) * heads == at(amounts, 0) }
+    if takes(members, position) { at(weights, position) * heads == at(weights, 0) }
   } by {
-    taker_gets_one_head(members, amounts, position)
+    taker_gets_one_head(members, weights, position)
   }
 
   sum_of_equals(
     range_list(0, members.size),
     i => takes(members, i) and is_in_branch(members, i, head),
-    i => at(amounts, i),
+    i => at(weights, i),
     heads,
-    at(amounts, 0),
+    at(weights, 0),
   )
-  prove taken_in_branch(members, amounts, head)
+  prove taken_in_branch(members, weights, head)
     == range_list(0, members.size)
       .sum(i => if takes(members, i) and is_in_branch(members, i, head) {
-        at(amounts, i)
+        at(weights, i)
       } else {
         0
       })

@@ -50,15 +50,15 @@ proof fn Distribution.shown_is_reaching(self, generation: Int) {
 
   spec members = @tree.members
   spec shown = @shown_in(generation)
-  spec amounts = @amounts()
+  spec weights = @weights()
   spec scale = @scale()
 
-  claim come_to_units(shown, reaching(members, amounts, generation, members.size), scale)
+  claim have_total_weight(shown, reaching(members, weights, generation, members.size), scale)
 
   whole_reaches_root(members)
-  portions_are_amounts(members, @rule, @splits, @portions)
-  prove every i in 0..members.size { @portion_at(i).units(scale) == at(amounts, i) }
-  prove every i in 0..members.size { @portion_at(i).is_ratio(at(amounts, i), scale) }
+  portions_are_weights(members, @rule, @splits, @portions)
+  prove every i in 0..members.size { @portion_at(i).weight(scale) == at(weights, i) }
+  prove every i in 0..members.size { @portion_at(i).is_ratio(at(weights, i), scale) }
   prove every i in 0..members.size { @is_shown(i) == gets_portion(members, i) } by {
     @reached_is_shown(i)
   }
@@ -66,11 +66,11 @@ proof fn Distribution.shown_is_reaching(self, generation: Int) {
   filter_sum(
     range_list(0, members.size),
     i => generation_of(members, i) == generation and @is_shown(i),
-    i => @portion_at(i).units(scale),
+    i => @portion_at(i).weight(scale),
   )
-  prove shown.sum(fraction => fraction.units(scale))
-    == reaching(members, amounts, generation, members.size)
-  sum_in_units(shown, scale)
+  prove shown.sum(fraction => fraction.weight(scale))
+    == reaching(members, weights, generation, members.size)
+  weights_add_up(shown, scale)
 }
 
 proof fn Distribution.paid_before_is_taken(self, generation: Int) {
@@ -80,17 +80,17 @@ proof fn Distribution.paid_before_is_taken(self, generation: Int) {
   spec paid = @paid_before(generation)
   spec scale = @scale()
 
-  claim come_to_units(paid, taken_before(members, @amounts(), generation, members.size), scale)
+  claim have_total_weight(paid, taken_before(members, @weights(), generation, members.size), scale)
 
   earlier = @shares.filter(share => @generation_for(share) < generation)
-  prove every index, fraction in paid { fraction.is_ratio(fraction.units(scale), scale) } by {
-    @share_is_amount(earlier[index])
+  prove every index, fraction in paid { fraction.is_ratio(fraction.weight(scale), scale) } by {
+    @share_is_weight(earlier[index])
   }
 
   @paid_is_taken(i => generation_of(members, i) < generation)
-  prove paid.sum(fraction => fraction.units(scale))
-    == taken_before(members, @amounts(), generation, members.size)
-  sum_in_units(paid, scale)
+  prove paid.sum(fraction => fraction.weight(scale))
+    == taken_before(members, @weights(), generation, members.size)
+  weights_add_up(paid, scale)
 }
 
 proof fn Distribution.takers_show_the_whole(self, generation: Int) {
@@ -99,15 +99,15 @@ proof fn Distribution.takers_show_the_whole(self, generation: Int) {
   claim add_up_to_one(@shown_in(generation) + @paid_before(generation))
 
   whole_reaches_root(@tree.members)
-  portions_are_amounts(@tree.members, @rule, @splits, @portions)
-  generation_gets_what_is_left(@tree.members, @rule, @amounts(), generation)
+  portions_are_weights(@tree.members, @rule, @splits, @portions)
+  generation_gets_what_is_left(@tree.members, @rule, @weights(), generation)
   @shown_is_reaching(generation)
   @paid_before_is_taken(generation)
-  units_make_one(
+  weights_make_one(
     @shown_in(generation),
     @paid_before(generation),
-    reaching(@tree.members, @amounts(), generation, @tree.members.size),
-    taken_before(@tree.members, @amounts(), generation, @tree.members.size),
+    reaching(@tree.members, @weights(), generation, @tree.members.size),
+    taken_before(@tree.members, @weights(), generation, @tree.members.size),
     @scale(),
   )
 }

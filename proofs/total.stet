@@ -1,5 +1,5 @@
 // Proves that the takers' portions add up to one. Over a common denominator each portion is a whole
-// amount, and every pool pays out exactly the amount that was passed down into it.
+// number, its weight, and exactly the weight that's passed down into a pool is drawn from it.
 part of rule
 
 internal proof fn takers_get_the_whole(
@@ -19,46 +19,46 @@ internal proof fn takers_get_the_whole(
   claim add_up_to_one(shares)
 
   scale = sum_bottom(portions)
-  amounts = amounts_of(portions)
-  portions_are_amounts(members, rule, splits, portions)
+  weights = weights_of(portions)
+  portions_are_weights(members, rule, splits, portions)
   if rule is :by_head {
-    heads_get_all(members, amounts)
+    heads_get_all(members, weights)
   } else {
-    pools_pay_all(members, rule, amounts)
+    pools_pay_all(members, rule, weights)
   }
 
-  filter_sum(range_list(0, members.size), i => takes(members, i), i => at(amounts, i))
+  filter_sum(range_list(0, members.size), i => takes(members, i), i => at(weights, i))
   sums_match(
     shares,
     takers(members, members.size),
-    share => share.units(scale),
-    i => at(amounts, i),
+    share => share.weight(scale),
+    i => at(weights, i),
   )
-  sum_in_units(shares, scale)
+  weights_add_up(shares, scale)
 }
 
-internal spec fn amounts_of(portions: [Fraction]) -> [Int] {
-  portions.map(portion => portion.units(sum_bottom(portions)))
+internal spec fn weights_of(portions: [Fraction]) -> [Int] {
+  portions.map(portion => portion.weight(sum_bottom(portions)))
 }
 
-internal spec fn at(amounts: [Int], position: Int) -> Int { amounts.get(position) else 0 }
+internal spec fn at(weights: [Int], position: Int) -> Int { weights.get(position) else 0 }
 
-spec fn is_split(members: [Member], rule: Rule, amounts: [Int], position: Int) -> Bool {
-  at(amounts, position) * ways_for(members, rule, position)
-    == at(amounts, parent_of(members, position)) * pooled_for(members, rule, position)
+spec fn is_split(members: [Member], rule: Rule, weights: [Int], position: Int) -> Bool {
+  at(weights, position) * ways_for(members, rule, position)
+    == at(weights, parent_of(members, position)) * pooled_for(members, rule, position)
 }
 
-internal spec fn are_amounts(members: [Member], rule: Rule, amounts: [Int]) -> Bool {
+internal spec fn are_weights(members: [Member], rule: Rule, weights: [Int]) -> Bool {
   is_tree(members)
     and gets_portion(members, 0)
-    and every position in 1..members.size { is_split(members, rule, amounts, position) }
+    and every position in 1..members.size { is_split(members, rule, weights, position) }
 }
 
-spec fn taken(members: [Member], amounts: [Int]) -> Int {
-  range_list(0, members.size).sum(i => if takes(members, i) { at(amounts, i) } else { 0 })
+spec fn taken(members: [Member], weights: [Int]) -> Int {
+  range_list(0, members.size).sum(i => if takes(members, i) { at(weights, i) } else { 0 })
 }
 
-internal proof fn portions_are_amounts(
+internal proof fn portions_are_weights(
   members: [Member],
   rule: Rule,
   splits: [Split],
@@ -68,23 +68,23 @@ internal proof fn portions_are_amounts(
   require are_splits(members, rule, splits), are_portions(members, splits, portions)
 
   spec scale = sum_bottom(portions)
-  spec amounts = amounts_of(portions)
+  spec weights = weights_of(portions)
 
-  claim are_amounts(members, rule, amounts) and amounts[0] == scale
-  claim every position, portion in portions { portion.is_ratio(amounts[position], scale) }
+  claim are_weights(members, rule, weights) and weights[0] == scale
+  claim every position, portion in portions { portion.is_ratio(weights[position], scale) }
 
-  prove every position, portion in portions { portion.is_ratio(amounts[position], scale) } by {
+  prove every position, portion in portions { portion.is_ratio(weights[position], scale) } by {
     bottom_is_common(portions, position)
   }
 
-  prove every position in 1..members.size { is_split(members, rule, amounts, position) } by {
+  prove every position in 1..members.size { is_split(members, rule, weights, position) } by {
     parent = parent_of(members, position)
-    amounts_chain(
+    weights_chain(
       portions[parent],
-      amounts[parent],
+      weights[parent],
       splits[position],
       portions[position],
-      amounts[position],
+      weights[position],
       scale,
     )
   }
@@ -92,28 +92,28 @@ internal proof fn portions_are_amounts(
   prove follows(members, splits, portions, 0)
 }
 
-proof fn amounts_chain(
+proof fn weights_chain(
   above: Fraction,
-  amount_above: Int,
+  weight_above: Int,
   split: Split,
   portion: Fraction,
-  amount: Int,
+  weight: Int,
   scale: Int,
 ) {
-  require above.is_ratio(amount_above, scale), portion.is_ratio(amount, scale)
+  require above.is_ratio(weight_above, scale), portion.is_ratio(weight, scale)
   require portion.is_ratio(above.top() * split.pooled, above.bottom() * split.ways)
 
-  claim amount * split.ways == amount_above * split.pooled
+  claim weight * split.ways == weight_above * split.pooled
 }
 
-// By head, each branch takes its amount, and the root's branch is everyone.
-proof fn heads_get_all(members: [Member], amounts: [Int]) {
-  require are_amounts(members, :by_head, amounts)
+// By head, each branch takes its weight, and the root's branch is everyone.
+proof fn heads_get_all(members: [Member], weights: [Int]) {
+  require are_weights(members, :by_head, weights)
 
-  claim taken(members, amounts) == at(amounts, 0)
+  claim taken(members, weights) == at(weights, 0)
 
   whole_tree_is_a_branch(members)
-  heads_get_branch(members, amounts, 0)
+  heads_get_branch(members, weights, 0)
 }
 
 // By branch, each member who passes down has a pool of their own. By generation, they share one.
@@ -131,71 +131,71 @@ spec fn draws_from(members: [Member], rule: Rule, pool: Int, position: Int) -> B
     and pool_of(members, rule, parent_of(members, position)) == pool
 }
 
-spec fn paid_into(members: [Member], rule: Rule, amounts: [Int], pool: Int) -> Int {
+spec fn paid_into(members: [Member], rule: Rule, weights: [Int], pool: Int) -> Int {
   range_list(0, members.size)
-    .sum(i => if pays_into(members, rule, pool, i) { at(amounts, i) } else { 0 })
+    .sum(i => if pays_into(members, rule, pool, i) { at(weights, i) } else { 0 })
 }
 
-spec fn drawn_from(members: [Member], rule: Rule, amounts: [Int], pool: Int) -> Int {
+spec fn drawn_from(members: [Member], rule: Rule, weights: [Int], pool: Int) -> Int {
   range_list(0, members.size)
-    .sum(i => if draws_from(members, rule, pool, i) { at(amounts, i) } else { 0 })
+    .sum(i => if draws_from(members, rule, pool, i) { at(weights, i) } else { 0 })
 }
 
-proof fn pools_pay_all(members: [Member], rule: Rule, amounts: [Int]) {
-  require rule is not :by_head, are_amounts(members, rule, amounts)
+proof fn pools_pay_all(members: [Member], rule: Rule, weights: [Int]) {
+  require rule is not :by_head, are_weights(members, rule, weights)
 
-  claim taken(members, amounts) == at(amounts, 0)
+  claim taken(members, weights) == at(weights, 0)
 
   everyone = range_list(0, members.size)
   prove every pool in 0..members.size {
-    paid_into(members, rule, amounts, pool) == drawn_from(members, rule, amounts, pool)
+    paid_into(members, rule, weights, pool) == drawn_from(members, rule, weights, pool)
   } by {
-    pool_balances(members, rule, amounts, pool)
+    pool_balances(members, rule, weights, pool)
   }
 
   sum_by_group(
     members.size,
     i => passes_down(members, i),
     i => pool_of(members, rule, i),
-    i => at(amounts, i),
-    pool => paid_into(members, rule, amounts, pool),
+    i => at(weights, i),
+    pool => paid_into(members, rule, weights, pool),
   )
   sum_by_group(
     members.size,
     i => i > 0 and gets_portion(members, i),
     i => pool_of(members, rule, parent_of(members, i)),
-    i => at(amounts, i),
-    pool => drawn_from(members, rule, amounts, pool),
+    i => at(weights, i),
+    pool => drawn_from(members, rule, weights, pool),
   )
   sum_same(
     everyone,
-    pool => paid_into(members, rule, amounts, pool),
-    pool => drawn_from(members, rule, amounts, pool),
+    pool => paid_into(members, rule, weights, pool),
+    pool => drawn_from(members, rule, weights, pool),
   )
-  taken_or_passed(members, amounts, members.size)
+  taken_or_passed(members, weights, members.size)
 }
 
 // Whatever reaches a member is either taken or passed down.
-proof fn taken_or_passed(members: [Member], amounts: [Int], end: Int) {
+proof fn taken_or_passed(members: [Member], weights: [Int], end: Int) {
   require gets_portion(members, 0), end > 0
   decreases end
 
-  claim at(amounts, 0) + range_list(0, end)
-      .sum(i => if i > 0 and gets_portion(members, i) { at(amounts, i) } else { 0 })
-    == range_list(0, end).sum(i => if takes(members, i) { at(amounts, i) } else { 0 })
-      + range_list(0, end).sum(i => if passes_down(members, i) { at(amounts, i) } else { 0 })
+  claim at(weights, 0) + range_list(0, end)
+      .sum(i => if i > 0 and gets_portion(members, i) { at(weights, i) } else { 0 })
+    == range_list(0, end).sum(i => if takes(members, i) { at(weights, i) } else { 0 })
+      + range_list(0, end).sum(i => if passes_down(members, i) { at(weights, i) } else { 0 })
 
-  if end > 1 { taken_or_passed(members, amounts, end - 1) }
+  if end > 1 { taken_or_passed(members, weights, end - 1) }
 }
 
-proof fn pool_balances(members: [Member], rule: Rule, amounts: [Int], pool: Int) {
-  require rule is not :by_head, are_amounts(members, rule, amounts)
+proof fn pool_balances(members: [Member], rule: Rule, weights: [Int], pool: Int) {
+  require rule is not :by_head, are_weights(members, rule, weights)
 
-  claim paid_into(members, rule, amounts, pool) == drawn_from(members, rule, amounts, pool)
+  claim paid_into(members, rule, weights, pool) == drawn_from(members, rule, weights, pool)
 
   everyone = range_list(0, members.size)
   if everyone.find_where(i => pays_into(members, rule, pool, i)) is some(payer) {
-    full_pool_balances(members, rule, amounts, pool, payer)
+    full_pool_balances(members, rule, weights, pool, payer)
   } else {
     prove every position in 1..members.size { not draws_from(members, rule, pool, position) } by {
       portion_comes_from_parent(members, position)
@@ -204,24 +204,24 @@ proof fn pool_balances(members: [Member], rule: Rule, amounts: [Int], pool: Int)
   }
 }
 
-proof fn full_pool_balances(members: [Member], rule: Rule, amounts: [Int], pool: Int, payer: Int) {
-  require rule is not :by_head, are_amounts(members, rule, amounts)
+proof fn full_pool_balances(members: [Member], rule: Rule, weights: [Int], pool: Int, payer: Int) {
+  require rule is not :by_head, are_weights(members, rule, weights)
   require 0 <= payer < members.size, pays_into(members, rule, pool, payer)
 
-  claim paid_into(members, rule, amounts, pool) == drawn_from(members, rule, amounts, pool)
+  claim paid_into(members, rule, weights, pool) == drawn_from(members, rule, weights, pool)
 
   everyone = range_list(0, members.size)
   payers = everyone.count(i => pays_into(members, rule, pool, i))
   drawers = everyone.count(i => draws_from(members, rule, pool, i))
   prove every position in 0..members.size {
-    if pays_into(members, rule, pool, position) { at(amounts, position) == at(amounts, payer) }
+    if pays_into(members, rule, pool, position) { at(weights, position) == at(weights, payer) }
   } by {
-    if rule is :by_generation { generation_is_even(members, amounts, position, payer) }
+    if rule is :by_generation { generation_is_even(members, weights, position, payer) }
   }
 
   prove every position in 1..members.size {
     if draws_from(members, rule, pool, position) {
-      at(amounts, position) * drawers == at(amounts, payer) * payers
+      at(weights, position) * drawers == at(weights, payer) * payers
     }
   } by {
     portion_comes_from_parent(members, position)
@@ -235,16 +235,16 @@ proof fn full_pool_balances(members: [Member], rule: Rule, amounts: [Int], pool:
   sum_of_equals(
     everyone,
     i => pays_into(members, rule, pool, i),
-    i => at(amounts, i),
+    i => at(weights, i),
     1,
-    at(amounts, payer),
+    at(weights, payer),
   )
   sum_of_equals(
     everyone,
     i => draws_from(members, rule, pool, i),
-    i => at(amounts, i),
+    i => at(weights, i),
     drawers,
-    at(amounts, payer) * payers,
+    at(weights, payer) * payers,
   )
 }
 
@@ -282,9 +282,9 @@ proof fn split_counts_pool(members: [Member], rule: Rule, pool: Int, position: I
   }
 }
 
-// By generation, the same amount reaches everyone in a generation whom anything reaches.
-internal proof fn generation_is_even(members: [Member], amounts: [Int], a: Int, b: Int) {
-  require are_amounts(members, :by_generation, amounts),
+// By generation, the same weight reaches everyone in a generation whom anything reaches.
+internal proof fn generation_is_even(members: [Member], weights: [Int], a: Int, b: Int) {
+  require are_weights(members, :by_generation, weights),
     0 <= a < members.size,
     0 <= b < members.size
   decreases a
@@ -292,13 +292,13 @@ internal proof fn generation_is_even(members: [Member], amounts: [Int], a: Int, 
   claim if gets_portion(members, a)
       and gets_portion(members, b)
       and generation_of(members, a) == generation_of(members, b) {
-    at(amounts, a) == at(amounts, b)
+    at(weights, a) == at(weights, b)
   }
 
   if a > 0 and b > 0 and gets_portion(members, a) {
     portion_comes_from_parent(members, a)
     portion_comes_from_parent(members, b)
-    generation_is_even(members, amounts, parent_of(members, a), parent_of(members, b))
+    generation_is_even(members, weights, parent_of(members, a), parent_of(members, b))
     prove range_list(0, members.size)[a] == a
     prove ways_for(members, :by_generation, a) > 0
   }
@@ -309,21 +309,21 @@ internal proof fn generation_is_even(members: [Member], amounts: [Int], a: Int, 
 proof fn sum_of_equals(
   items: [Int],
   is_in: fn(Int) -> Bool,
-  amount: fn(Int) -> Int,
+  weight: fn(Int) -> Int,
   ways: Int,
   total: Int,
 ) {
   require every item in items {
-    if is_in(item) { amount(item) * ways == total }
+    if is_in(item) { weight(item) * ways == total }
   }
 
   decreases items.size
 
-  claim items.sum(item => if is_in(item) { amount(item) } else { 0 }) * ways
+  claim items.sum(item => if is_in(item) { weight(item) } else { 0 }) * ways
     == total * items.count(is_in)
 
   if items.size > 0 {
-    sum_of_equals(items[..items.size - 1], is_in, amount, ways, total)
+    sum_of_equals(items[..items.size - 1], is_in, weight, ways, total)
   }
 }
 
@@ -331,7 +331,7 @@ proof fn sum_by_group(
   size: Int,
   is_in: fn(Int) -> Bool,
   group_of: fn(Int) -> Int,
-  amount: fn(Int) -> Int,
+  weight: fn(Int) -> Int,
   subtotal: fn(Int) -> Int,
 ) {
   require every i in 0..size {
@@ -340,29 +340,29 @@ proof fn sum_by_group(
 
   require every group in 0..size {
     subtotal(group)
-      == range_list(0, size).sum(i => if is_in(i) and group_of(i) == group { amount(i) } else { 0 })
+      == range_list(0, size).sum(i => if is_in(i) and group_of(i) == group { weight(i) } else { 0 })
   }
 
   claim range_list(0, size).sum(subtotal)
-    == range_list(0, size).sum(i => if is_in(i) { amount(i) } else { 0 })
+    == range_list(0, size).sum(i => if is_in(i) { weight(i) } else { 0 })
 
   all = range_list(0, size)
   prove every i in 0..size {
-    all.sum(group => if is_in(i) and group_of(i) == group { amount(i) } else { 0 })
-      == if is_in(i) { amount(i) } else { 0 }
+    all.sum(group => if is_in(i) and group_of(i) == group { weight(i) } else { 0 })
+      == if is_in(i) { weight(i) } else { 0 }
   } by {
     prove every end in 0..=size {
-      range_list(0, end).sum(group => if is_in(i) and group_of(i) == group { amount(i) } else { 0 })
-        == if is_in(i) and group_of(i) < end { amount(i) } else { 0 }
+      range_list(0, end).sum(group => if is_in(i) and group_of(i) == group { weight(i) } else { 0 })
+        == if is_in(i) and group_of(i) < end { weight(i) } else { 0 }
     }
   }
 
   sum_by_rows_or_columns(
     all,
     all,
-    (group, i) => if is_in(i) and group_of(i) == group { amount(i) } else { 0 },
+    (group, i) => if is_in(i) and group_of(i) == group { weight(i) } else { 0 },
     subtotal,
-    i => if is_in(i) { amount(i) } else { 0 },
+    i => if is_in(i) { weight(i) } else { 0 },
   )
 }
 

@@ -1,8 +1,9 @@
-// Lemmas that turn a distribution's shares into whole amounts, over a common denominator.
+// Lemmas that turn a distribution's shares into weights. A portion's weight is its numerator over
+// `scale`, a denominator that's common to all of them, so weights add up as whole numbers.
 part of shares
 
 spec fn Distribution.scale(self) -> Int { sum_bottom(@portions) }
-spec fn Distribution.amounts(self) -> [Int] { amounts_of(@portions) }
+spec fn Distribution.weights(self) -> [Int] { weights_of(@portions) }
 
 proof fn Distribution.share_is_portion(self, index: Int) {
   require anyone_can_receive(@tree.members), 0 <= index < @shares.size
@@ -15,63 +16,66 @@ proof fn Distribution.share_is_portion(self, index: Int) {
   equal_values_are_equal_fractions(@shares[index].fraction, @portions[position])
 }
 
-proof fn Distribution.share_is_amount(self, share: Share) {
+proof fn Distribution.share_is_weight(self, share: Share) {
   require anyone_can_receive(@tree.members), @shares.has(share)
 
   spec position = @recipient_of(share)
 
   claim 0 <= position < @tree.members.size and takes(@tree.members, position)
-  claim are_amounts(@tree.members, @rule, @amounts())
-  claim share.fraction.is_ratio(at(@amounts(), position), @scale())
+  claim are_weights(@tree.members, @rule, @weights())
+  claim share.fraction.is_ratio(at(@weights(), position), @scale())
 
   whole_reaches_root(@tree.members)
-  portions_are_amounts(@tree.members, @rule, @splits, @portions)
+  portions_are_weights(@tree.members, @rule, @splits, @portions)
   if @shares.find(share) is some(index) { @share_is_portion(index) }
 
   // Without these, the proof takes a long search.
   prove 0 <= position < @portions.size and share.fraction == @portions[position]
-  prove @portions[position].is_ratio(@amounts()[position], @scale())
+  prove @portions[position].is_ratio(@weights()[position], @scale())
 }
 
-proof fn Distribution.shares_compare_as_amounts(self, a: Share, b: Share) {
+proof fn Distribution.shares_compare_as_weights(self, a: Share, b: Share) {
   require anyone_can_receive(@tree.members), @shares.has(a), @shares.has(b)
 
-  spec first = at(@amounts(), @recipient_of(a))
-  spec second = at(@amounts(), @recipient_of(b))
+  spec first = at(@weights(), @recipient_of(a))
+  spec second = at(@weights(), @recipient_of(b))
 
   claim if first == second { a.fraction == b.fraction }
   claim if first >= second { not b.fraction.exceeds(a.fraction) }
 
-  @share_is_amount(a)
-  @share_is_amount(b)
-  units_keep_order(a.fraction, b.fraction, first, second, @scale())
+  @share_is_weight(a)
+  @share_is_weight(b)
+  weights_keep_order(a.fraction, b.fraction, first, second, @scale())
 }
 
-proof fn Distribution.branch_is_paid_its_amount(self, head: Int) {
+proof fn Distribution.branch_is_paid_its_weight(self, head: Int) {
   require @rule is not :by_generation,
     0 <= head < @tree.members.size,
     @paid_in_branch(head).size > 0
 
   spec paid = @paid_in_branch(head)
 
-  claim are_amounts(@tree.members, @rule, @amounts()) and gets_portion(@tree.members, head)
-  claim sum_top(paid) * @scale() == at(@amounts(), head) * sum_bottom(paid)
+  claim are_weights(@tree.members, @rule, @weights()) and gets_portion(@tree.members, head)
+  claim sum_top(paid) * @scale() == at(@weights(), head) * sum_bottom(paid)
 
   members = @tree.members
   in_branch = @shares.filter(share => is_in_branch(members, @recipient_of(share), head))
-  @share_is_amount(in_branch[0])
+  @share_is_weight(in_branch[0])
   portion_comes_through_head(members, @recipient_of(in_branch[0]), head)
-  prove every index, fraction in paid { fraction.is_ratio(fraction.units(@scale()), @scale()) } by {
-    @share_is_amount(in_branch[index])
+  prove every index, fraction in paid {
+    fraction.is_ratio(fraction.weight(@scale()), @scale())
+  } by {
+    @share_is_weight(in_branch[index])
   }
 
-  sum_in_units(paid, @scale())
+  weights_add_up(paid, @scale())
   @paid_is_taken(i => is_in_branch(members, i, head))
-  prove paid.sum(fraction => fraction.units(@scale())) == taken_in_branch(members, @amounts(), head)
-  branch_takes_its_amount(members, @rule, @amounts(), head)
+  prove paid.sum(fraction => fraction.weight(@scale()))
+    == taken_in_branch(members, @weights(), head)
+  branch_takes_its_weight(members, @rule, @weights(), head)
 
   // Without this, the proof takes a long search.
-  prove paid.sum(fraction => fraction.units(@scale())) == at(@amounts(), head)
+  prove paid.sum(fraction => fraction.weight(@scale())) == at(@weights(), head)
 }
 
 proof fn Distribution.branch_is_paid_its_portion(self, head: Int) {
@@ -84,11 +88,11 @@ proof fn Distribution.branch_is_paid_its_portion(self, head: Int) {
 
   members = @tree.members
   @branch_is_paid_if_reached(head)
-  @branch_is_paid_its_amount(head)
-  portions_are_amounts(members, @rule, @splits, @portions)
+  @branch_is_paid_its_weight(head)
+  portions_are_weights(members, @rule, @splits, @portions)
   equal_ratios_agree(
     @portions[head],
-    at(@amounts(), head),
+    at(@weights(), head),
     @scale(),
     sum_top(paid),
     sum_bottom(paid),
@@ -99,21 +103,21 @@ proof fn Distribution.paid_from_is_taken(self, generation: Int) {
   require anyone_can_receive(@tree.members)
 
   spec paid = @paid_from(generation)
-  spec taken = taken_from(@tree.members, @amounts(), generation, @tree.members.size)
+  spec taken = taken_from(@tree.members, @weights(), generation, @tree.members.size)
 
   claim sum_top(paid) * @scale() == taken * sum_bottom(paid)
 
   members = @tree.members
-  amounts = @amounts()
+  weights = @weights()
   scale = @scale()
   later = @shares.filter(share => @generation_for(share) >= generation)
-  prove every index, fraction in paid { fraction.is_ratio(fraction.units(scale), scale) } by {
-    @share_is_amount(later[index])
+  prove every index, fraction in paid { fraction.is_ratio(fraction.weight(scale), scale) } by {
+    @share_is_weight(later[index])
   }
 
-  sum_in_units(paid, scale)
+  weights_add_up(paid, scale)
   @paid_is_taken(i => generation_of(members, i) >= generation)
-  prove paid.sum(fraction => fraction.units(scale)) == taken
+  prove paid.sum(fraction => fraction.weight(scale)) == taken
 }
 
 // Adding up part of the tree share by share is the same as adding it up member by member.
@@ -121,29 +125,29 @@ proof fn Distribution.paid_is_taken(self, is_in: fn(Int) -> Bool) {
   require anyone_can_receive(@tree.members)
 
   spec members = @tree.members
-  spec amounts = @amounts()
+  spec weights = @weights()
   spec scale = @scale()
 
   claim @shares
       .filter(share => is_in(@recipient_of(share)))
       .map(share => share.fraction)
-      .sum(fraction => fraction.units(scale))
+      .sum(fraction => fraction.weight(scale))
     == range_list(0, members.size)
-      .sum(i => if takes(members, i) and is_in(i) { at(amounts, i) } else { 0 })
+      .sum(i => if takes(members, i) and is_in(i) { at(weights, i) } else { 0 })
 
   prove every index, position in takers(members, members.size) {
     @recipient_of(@shares[index]) == position
-      and @shares[index].fraction.units(scale) == at(amounts, position)
+      and @shares[index].fraction.weight(scale) == at(weights, position)
   } by {
     @share_is_portion(index)
   }
 
-  filter_sum(@shares, share => is_in(@recipient_of(share)), share => share.fraction.units(scale))
+  filter_sum(@shares, share => is_in(@recipient_of(share)), share => share.fraction.weight(scale))
   sums_match(
     @shares,
     takers(members, members.size),
-    share => if is_in(@recipient_of(share)) { share.fraction.units(scale) } else { 0 },
-    i => if is_in(i) { at(amounts, i) } else { 0 },
+    share => if is_in(@recipient_of(share)) { share.fraction.weight(scale) } else { 0 },
+    i => if is_in(i) { at(weights, i) } else { 0 },
   )
 }
 
@@ -169,7 +173,7 @@ proof fn Distribution.branch_is_paid_if_reached(self, head: Int) {
   members = @tree.members
   in_branch = @shares.filter(share => is_in_branch(members, @recipient_of(share), head))
   if in_branch.size > 0 {
-    @share_is_amount(in_branch[0])  // So its recipient takes.
+    @share_is_weight(in_branch[0])  // So its recipient takes.
     portion_comes_through_head(members, @recipient_of(in_branch[0]), head)
   } else if gets_portion(members, head) {
     portion_ends_at_taker(members, head)
