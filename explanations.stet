@@ -117,7 +117,7 @@ fn Distribution.derivation(self, taker: Size) -> Text {
 
     is_taker = index == path.size - 1
     verb = if is_taker { "takes" } else { "passes down" }
-    amount = if index == 0 {
+    portion = if index == 0 {
       "the whole"
     } else if @rule is :by_head {
       working_by_head(path[index - 1], step, is_taker)
@@ -125,7 +125,7 @@ fn Distribution.derivation(self, taker: Size) -> Text {
       working(path[index - 1], step)
     }
 
-    text.add("\n  {printable(step.name)} {verb} {amount}.")
+    text.add("\n  {printable(step.name)} {verb} {portion}.")
   }
 
   text

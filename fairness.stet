@@ -9,13 +9,13 @@ pub proof fn by_branch_is_fair(distribution: Distribution, a: Int, b: Int) {
   require distribution.rule is :by_branch
   require 0 < a < distribution.tree.members.size, 0 < b < distribution.tree.members.size
   require distribution.tree.members[a].parent == distribution.tree.members[b].parent
-  require distribution.paid_in_branch(a).size > 0, distribution.paid_in_branch(b).size > 0
+  require distribution.shares_in_branch(a).size > 0, distribution.shares_in_branch(b).size > 0
 
-  claim have_equal_sums(distribution.paid_in_branch(a), distribution.paid_in_branch(b))
+  claim have_equal_sums(distribution.shares_in_branch(a), distribution.shares_in_branch(b))
 
   members = distribution.tree.members
-  distribution.branch_is_paid_its_weight(a)
-  distribution.branch_is_paid_its_weight(b)
+  distribution.branch_shares_make_its_weight(a)
+  distribution.branch_shares_make_its_weight(b)
   siblings_are_even(members, distribution.weights(), a, b)
 }
 
@@ -71,18 +71,18 @@ pub proof fn by_generation_divides_what_is_left(distribution: Distribution, shar
   require distribution.shares.has(share), not share.is_fallback
 
   spec generation = distribution.generation_for(share)
-  spec left = distribution.paid_from(generation)
+  spec left = distribution.shares_from(generation)
 
   claim share.fraction.is_ratio(
     sum_top(left),
-    sum_bottom(left) * distribution.count_paid_branches(generation),
+    sum_bottom(left) * distribution.count_branches_with_shares(generation),
   )
 
   members = distribution.tree.members
   taker = distribution.recipient_of(share)
   distribution.share_is_weight(share)
-  distribution.paid_from_is_taken(generation)
-  distribution.paid_branches_are_reached(generation)
+  distribution.shares_from_are_taken(generation)
+  distribution.branches_with_shares_are_reached(generation)
   rest_is_divided_evenly(members, distribution.weights(), taker)
 }
 
@@ -97,20 +97,20 @@ spec fn Distribution.generation_for(self, share: Share) -> Int {
   generation_of(@tree.members, @recipient_of(share))
 }
 
-spec fn Distribution.paid_in_branch(self, head: Int) -> [Fraction] {
+spec fn Distribution.shares_in_branch(self, head: Int) -> [Fraction] {
   @shares
     .filter(share => is_in_branch(@tree.members, @recipient_of(share), head))
     .map(share => share.fraction)
 }
 
 // The shares of a generation and all later ones.
-spec fn Distribution.paid_from(self, generation: Int) -> [Fraction] {
+spec fn Distribution.shares_from(self, generation: Int) -> [Fraction] {
   @shares.filter(share => @generation_for(share) >= generation).map(share => share.fraction)
 }
 
 // How many members of a generation have a share, or someone below them who does.
-spec fn Distribution.count_paid_branches(self, generation: Int) -> Int {
+spec fn Distribution.count_branches_with_shares(self, generation: Int) -> Int {
   range_list(0, @tree.members.size).count(
-    head => generation_of(@tree.members, head) == generation and @paid_in_branch(head).size > 0
+    head => generation_of(@tree.members, head) == generation and @shares_in_branch(head).size > 0
   )
 }

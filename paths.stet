@@ -86,12 +86,12 @@ pub proof fn by_head_shows_branch_totals(
 ) {
   require distribution.rule is :by_head, distribution.path_shows(name, head, portion)
 
-  spec paid = distribution.paid_in_branch(head)
+  spec fractions = distribution.shares_in_branch(head)
 
-  claim portion.is_ratio(sum_top(paid), sum_bottom(paid))
+  claim portion.is_ratio(sum_top(fractions), sum_bottom(fractions))
 
   distribution.shown_is_reached(name, head, portion)
-  distribution.branch_is_paid_its_portion(head)
+  distribution.branch_shares_make_its_portion(head)
 }
 
 // Under every rule, the portions that are shown for a generation's members, each counted once, and
@@ -99,7 +99,7 @@ pub proof fn by_head_shows_branch_totals(
 pub proof fn each_generation_shows_the_whole(distribution: Distribution, generation: Int) {
   require generation >= 0
 
-  claim add_up_to_one(distribution.shown_in(generation) + distribution.paid_before(generation))
+  claim add_up_to_one(distribution.shown_in(generation) + distribution.shares_before(generation))
 
   if anyone_can_receive(distribution.tree.members) {
     distribution.takers_show_the_whole(generation)
@@ -149,7 +149,7 @@ spec fn Distribution.shown_in(self, generation: Int) -> [Fraction] {
     .map(position => @portion_at(position))
 }
 
-spec fn Distribution.paid_before(self, generation: Int) -> [Fraction] {
+spec fn Distribution.shares_before(self, generation: Int) -> [Fraction] {
   @shares.filter(share => @generation_for(share) < generation).map(share => share.fraction)
 }
 

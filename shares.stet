@@ -67,7 +67,7 @@ pub type Distribution {
   claim are_splits(@tree.members, @rule, @splits)
   claim are_portions(@tree.members, @splits, @portions)
   claim are_due(@shares, @tree.members, @rule, @fallback)
-  claim pays_exactly_the_entitled(@shares, @tree.members)
+  claim go_to_exactly_the_entitled(@shares, @tree.members)
   claim are_shares(@shares.map(share => share.fraction))
 
 // Nobody in the tree can receive, and no fallback can take their place.
@@ -96,7 +96,7 @@ pub fn distribute(tree: Tree, rule: Rule, fallback: Str? = none) -> Distribution
   claim if fails :fallback_cannot_receive(culprit) { fallback == culprit }
   claim if succeeds { add_up_to_one(result.shares.map(share => share.fraction)) }
   claim if succeeds { are_due(result.shares, tree.members, rule, fallback) }
-  claim if succeeds { pays_exactly_the_entitled(result.shares, tree.members) }
+  claim if succeeds { go_to_exactly_the_entitled(result.shares, tree.members) }
   claim if succeeds { result.shares.all(share => share.fraction.top() > 0) }
   claim if succeeds {
     result.rule == rule and result.fallback == fallback and identical(result.tree, tree)
@@ -233,7 +233,7 @@ spec fn are_due(shares: [Share], members: [Member], rule: Rule, fallback: Str?) 
 }
 
 // A member's name is on a share if and only if they can receive, and no ancestor of theirs can.
-spec fn pays_exactly_the_entitled(shares: [Share], members: [Member]) -> Bool {
+spec fn go_to_exactly_the_entitled(shares: [Share], members: [Member]) -> Bool {
   every position, member in members {
     (any share in shares { share.recipient == member.name })
       == (member.can_receive and not ancestor_can_receive(members, position))

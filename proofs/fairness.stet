@@ -36,12 +36,12 @@ internal proof fn branch_takes_its_weight(
   if rule is :by_head {
     heads_get_branch(members, weights, head)
   } else {
-    pools_pay_branch(members, weights, head)
+    pools_pass_on_branch(members, weights, head)
   }
 }
 
 // By branch, each of the pools within a branch balances.
-proof fn pools_pay_branch(members: [Member], weights: [Int], head: Int) {
+proof fn pools_pass_on_branch(members: [Member], weights: [Int], head: Int) {
   require are_weights(members, :by_branch, weights), 0 <= head < members.size
   require gets_portion(members, head)
 
@@ -92,7 +92,7 @@ proof fn branch_pool_balances(members: [Member], weights: [Int], head: Int, pool
     sum_differs_at(
       everyone,
       pool,
-      i => if pays_into(members, :by_branch, pool, i) { at(weights, i) } else { 0 },
+      i => if passes_into(members, :by_branch, pool, i) { at(weights, i) } else { 0 },
       _ => 0,
     )
     sum_same(
@@ -228,7 +228,7 @@ proof fn taken_or_pooled(members: [Member], weights: [Int], generation: Int, end
   claim reaching(members, weights, generation, end)
       + taken_from(members, weights, generation + 1, end)
     == taken_from(members, weights, generation, end)
-      + range_list(0, end).sum(i => if pays_into(members, :by_generation, generation, i) {
+      + range_list(0, end).sum(i => if passes_into(members, :by_generation, generation, i) {
         at(weights, i)
       } else {
         0

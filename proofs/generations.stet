@@ -16,7 +16,7 @@ internal proof fn generation_gets_what_is_left(
   if rule is :by_head {
     heads_get_all(members, weights)
   } else {
-    pools_pay_all(members, rule, weights)
+    pools_pass_on_all(members, rule, weights)
   }
 
   if rule is not :by_generation {

@@ -73,39 +73,43 @@ proof fn Distribution.shown_is_reaching(self, generation: Int) {
   weights_add_up(shown, scale)
 }
 
-proof fn Distribution.paid_before_is_taken(self, generation: Int) {
+proof fn Distribution.shares_before_are_taken(self, generation: Int) {
   require anyone_can_receive(@tree.members)
 
   spec members = @tree.members
-  spec paid = @paid_before(generation)
+  spec fractions = @shares_before(generation)
   spec scale = @scale()
 
-  claim have_total_weight(paid, taken_before(members, @weights(), generation, members.size), scale)
+  claim have_total_weight(
+    fractions,
+    taken_before(members, @weights(), generation, members.size),
+    scale,
+  )
 
   earlier = @shares.filter(share => @generation_for(share) < generation)
-  prove every index, fraction in paid { fraction.is_ratio(fraction.weight(scale), scale) } by {
+  prove every index, fraction in fractions { fraction.is_ratio(fraction.weight(scale), scale) } by {
     @share_is_weight(earlier[index])
   }
 
-  @paid_is_taken(i => generation_of(members, i) < generation)
-  prove paid.sum(fraction => fraction.weight(scale))
+  @shares_are_taken(i => generation_of(members, i) < generation)
+  prove fractions.sum(fraction => fraction.weight(scale))
     == taken_before(members, @weights(), generation, members.size)
-  weights_add_up(paid, scale)
+  weights_add_up(fractions, scale)
 }
 
 proof fn Distribution.takers_show_the_whole(self, generation: Int) {
   require anyone_can_receive(@tree.members), generation >= 0
 
-  claim add_up_to_one(@shown_in(generation) + @paid_before(generation))
+  claim add_up_to_one(@shown_in(generation) + @shares_before(generation))
 
   whole_reaches_root(@tree.members)
   portions_are_weights(@tree.members, @rule, @splits, @portions)
   generation_gets_what_is_left(@tree.members, @rule, @weights(), generation)
   @shown_is_reaching(generation)
-  @paid_before_is_taken(generation)
+  @shares_before_are_taken(generation)
   weights_make_one(
     @shown_in(generation),
-    @paid_before(generation),
+    @shares_before(generation),
     reaching(@tree.members, @weights(), generation, @tree.members.size),
     taken_before(@tree.members, @weights(), generation, @tree.members.size),
     @scale(),
@@ -116,7 +120,7 @@ proof fn Distribution.fallback_shows_nobody(self, generation: Int) {
   require not anyone_can_receive(@tree.members), generation >= 0
 
   claim @shown_in(generation).size == 0
-  claim @paid_before(generation) is [only] and only.is_ratio(1, 1)
+  claim @shares_before(generation) is [only] and only.is_ratio(1, 1)
 
   prove every position in 0..@tree.members.size { not @is_shown(position) }
 }

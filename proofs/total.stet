@@ -24,7 +24,7 @@ internal proof fn takers_get_the_whole(
   if rule is :by_head {
     heads_get_all(members, weights)
   } else {
-    pools_pay_all(members, rule, weights)
+    pools_pass_on_all(members, rule, weights)
   }
 
   filter_sum(range_list(0, members.size), i => takes(members, i), i => at(weights, i))
@@ -121,7 +121,7 @@ spec fn pool_of(members: [Member], rule: Rule, position: Int) -> Int {
   if rule is :by_generation { generation_of(members, position) } else { position }
 }
 
-spec fn pays_into(members: [Member], rule: Rule, pool: Int, position: Int) -> Bool {
+spec fn passes_into(members: [Member], rule: Rule, pool: Int, position: Int) -> Bool {
   passes_down(members, position) and pool_of(members, rule, position) == pool
 }
 
@@ -131,9 +131,9 @@ spec fn draws_from(members: [Member], rule: Rule, pool: Int, position: Int) -> B
     and pool_of(members, rule, parent_of(members, position)) == pool
 }
 
-spec fn paid_into(members: [Member], rule: Rule, weights: [Int], pool: Int) -> Int {
+spec fn passed_into(members: [Member], rule: Rule, weights: [Int], pool: Int) -> Int {
   range_list(0, members.size)
-    .sum(i => if pays_into(members, rule, pool, i) { at(weights, i) } else { 0 })
+    .sum(i => if passes_into(members, rule, pool, i) { at(weights, i) } else { 0 })
 }
 
 spec fn drawn_from(members: [Member], rule: Rule, weights: [Int], pool: Int) -> Int {
@@ -141,14 +141,14 @@ spec fn drawn_from(members: [Member], rule: Rule, weights: [Int], pool: Int) -> 
     .sum(i => if draws_from(members, rule, pool, i) { at(weights, i) } else { 0 })
 }
 
-proof fn pools_pay_all(members: [Member], rule: Rule, weights: [Int]) {
+proof fn pools_pass_on_all(members: [Member], rule: Rule, weights: [Int]) {
   require rule is not :by_head, are_weights(members, rule, weights)
 
   claim taken(members, weights) == at(weights, 0)
 
   everyone = range_list(0, members.size)
   prove every pool in 0..members.size {
-    paid_into(members, rule, weights, pool) == drawn_from(members, rule, weights, pool)
+    passed_into(members, rule, weights, pool) == drawn_from(members, rule, weights, pool)
   } by {
     pool_balances(members, rule, weights, pool)
   }
@@ -158,7 +158,7 @@ proof fn pools_pay_all(members: [Member], rule: Rule, weights: [Int]) {
     i => passes_down(members, i),
     i => pool_of(members, rule, i),
     i => at(weights, i),
-    pool => paid_into(members, rule, weights, pool),
+    pool => passed_into(members, rule, weights, pool),
   )
   sum_by_group(
     members.size,
@@ -169,7 +169,7 @@ proof fn pools_pay_all(members: [Member], rule: Rule, weights: [Int]) {
   )
   sum_same(
     everyone,
-    pool => paid_into(members, rule, weights, pool),
+    pool => passed_into(members, rule, weights, pool),
     pool => drawn_from(members, rule, weights, pool),
   )
   taken_or_passed(members, weights, members.size)
@@ -191,11 +191,11 @@ proof fn taken_or_passed(members: [Member], weights: [Int], end: Int) {
 proof fn pool_balances(members: [Member], rule: Rule, weights: [Int], pool: Int) {
   require rule is not :by_head, are_weights(members, rule, weights)
 
-  claim paid_into(members, rule, weights, pool) == drawn_from(members, rule, weights, pool)
+  claim passed_into(members, rule, weights, pool) == drawn_from(members, rule, weights, pool)
 
   everyone = range_list(0, members.size)
-  if everyone.find_where(i => pays_into(members, rule, pool, i)) is some(payer) {
-    full_pool_balances(members, rule, weights, pool, payer)
+  if everyone.find_where(i => passes_into(members, rule, pool, i)) is some(passer) {
+    full_pool_balances(members, rule, weights, pool, passer)
   } else {
     prove every position in 1..members.size { not draws_from(members, rule, pool, position) } by {
       portion_comes_from_parent(members, position)
@@ -204,24 +204,24 @@ proof fn pool_balances(members: [Member], rule: Rule, weights: [Int], pool: Int)
   }
 }
 
-proof fn full_pool_balances(members: [Member], rule: Rule, weights: [Int], pool: Int, payer: Int) {
+proof fn full_pool_balances(members: [Member], rule: Rule, weights: [Int], pool: Int, passer: Int) {
   require rule is not :by_head, are_weights(members, rule, weights)
-  require 0 <= payer < members.size, pays_into(members, rule, pool, payer)
+  require 0 <= passer < members.size, passes_into(members, rule, pool, passer)
 
-  claim paid_into(members, rule, weights, pool) == drawn_from(members, rule, weights, pool)
+  claim passed_into(members, rule, weights, pool) == drawn_from(members, rule, weights, pool)
 
   everyone = range_list(0, members.size)
-  payers = everyone.count(i => pays_into(members, rule, pool, i))
+  passers = everyone.count(i => passes_into(members, rule, pool, i))
   drawers = everyone.count(i => draws_from(members, rule, pool, i))
   prove every position in 0..members.size {
-    if pays_into(members, rule, pool, position) { at(weights, position) == at(weights, payer) }
+    if passes_into(members, rule, pool, position) { at(weights, position) == at(weights, passer) }
   } by {
-    if rule is :by_generation { generation_is_even(members, weights, position, payer) }
+    if rule is :by_generation { generation_is_even(members, weights, position, passer) }
   }
 
   prove every position in 1..members.size {
     if draws_from(members, rule, pool, position) {
-      at(weights, position) * drawers == at(weights, payer) * payers
+      at(weights, position) * drawers == at(weights, passer) * passers
     }
   } by {
     portion_comes_from_parent(members, position)
@@ -230,25 +230,25 @@ proof fn full_pool_balances(members: [Member], rule: Rule, weights: [Int], pool:
     }
   }
 
-  portion_goes_to_successor(members, payer)
+  portion_goes_to_successor(members, passer)
   prove drawers > 0
   sum_of_equals(
     everyone,
-    i => pays_into(members, rule, pool, i),
+    i => passes_into(members, rule, pool, i),
     i => at(weights, i),
     1,
-    at(weights, payer),
+    at(weights, passer),
   )
   sum_of_equals(
     everyone,
     i => draws_from(members, rule, pool, i),
     i => at(weights, i),
     drawers,
-    at(weights, payer) * payers,
+    at(weights, passer) * passers,
   )
 }
 
-// A split's two numbers are how many pay into the pool, and how many draw from it.
+// A split's two numbers are how many pass into the pool, and how many draw from it.
 proof fn split_counts_pool(members: [Member], rule: Rule, pool: Int, position: Int) {
   require rule is not :by_head,
     is_tree(members),
@@ -256,7 +256,7 @@ proof fn split_counts_pool(members: [Member], rule: Rule, pool: Int, position: I
     draws_from(members, rule, pool, position)
 
   claim pooled_for(members, rule, position)
-    == range_list(0, members.size).count(i => pays_into(members, rule, pool, i))
+    == range_list(0, members.size).count(i => passes_into(members, rule, pool, i))
   claim ways_for(members, rule, position)
     == range_list(0, members.size).count(i => draws_from(members, rule, pool, i))
 
@@ -266,7 +266,7 @@ proof fn split_counts_pool(members: [Member], rule: Rule, pool: Int, position: I
     prove generation_of(members, position) == pool + 1
     count_same(
       everyone,
-      i => pays_into(members, rule, pool, i),
+      i => passes_into(members, rule, pool, i),
       i => passes_down(members, i) and generation_of(members, i) == pool,
     )
     count_same(
@@ -276,7 +276,7 @@ proof fn split_counts_pool(members: [Member], rule: Rule, pool: Int, position: I
     )
   } else {
     prove every end in 0..=members.size {
-      range_list(0, end).count(i => pays_into(members, rule, pool, i))
+      range_list(0, end).count(i => passes_into(members, rule, pool, i))
         == if pool < end { 1 } else { 0 }
     }
   }

@@ -48,80 +48,80 @@ proof fn Distribution.shares_compare_as_weights(self, a: Share, b: Share) {
   weights_keep_order(a.fraction, b.fraction, first, second, @scale())
 }
 
-proof fn Distribution.branch_is_paid_its_weight(self, head: Int) {
+proof fn Distribution.branch_shares_make_its_weight(self, head: Int) {
   require @rule is not :by_generation,
     0 <= head < @tree.members.size,
-    @paid_in_branch(head).size > 0
+    @shares_in_branch(head).size > 0
 
-  spec paid = @paid_in_branch(head)
+  spec fractions = @shares_in_branch(head)
 
   claim are_weights(@tree.members, @rule, @weights()) and gets_portion(@tree.members, head)
-  claim sum_top(paid) * @scale() == at(@weights(), head) * sum_bottom(paid)
+  claim sum_top(fractions) * @scale() == at(@weights(), head) * sum_bottom(fractions)
 
   members = @tree.members
   in_branch = @shares.filter(share => is_in_branch(members, @recipient_of(share), head))
   @share_is_weight(in_branch[0])
   portion_comes_through_head(members, @recipient_of(in_branch[0]), head)
-  prove every index, fraction in paid {
+  prove every index, fraction in fractions {
     fraction.is_ratio(fraction.weight(@scale()), @scale())
   } by {
     @share_is_weight(in_branch[index])
   }
 
-  weights_add_up(paid, @scale())
-  @paid_is_taken(i => is_in_branch(members, i, head))
-  prove paid.sum(fraction => fraction.weight(@scale()))
+  weights_add_up(fractions, @scale())
+  @shares_are_taken(i => is_in_branch(members, i, head))
+  prove fractions.sum(fraction => fraction.weight(@scale()))
     == taken_in_branch(members, @weights(), head)
   branch_takes_its_weight(members, @rule, @weights(), head)
 
   // Without this, the proof takes a long search.
-  prove paid.sum(fraction => fraction.weight(@scale())) == at(@weights(), head)
+  prove fractions.sum(fraction => fraction.weight(@scale())) == at(@weights(), head)
 }
 
-proof fn Distribution.branch_is_paid_its_portion(self, head: Int) {
+proof fn Distribution.branch_shares_make_its_portion(self, head: Int) {
   require @rule is not :by_generation, 0 <= head < @tree.members.size
   require gets_portion(@tree.members, head)
 
-  spec paid = @paid_in_branch(head)
+  spec fractions = @shares_in_branch(head)
 
-  claim @portions[head].is_ratio(sum_top(paid), sum_bottom(paid))
+  claim @portions[head].is_ratio(sum_top(fractions), sum_bottom(fractions))
 
   members = @tree.members
-  @branch_is_paid_if_reached(head)
-  @branch_is_paid_its_weight(head)
+  @branch_has_shares_if_reached(head)
+  @branch_shares_make_its_weight(head)
   portions_are_weights(members, @rule, @splits, @portions)
   equal_ratios_agree(
     @portions[head],
     at(@weights(), head),
     @scale(),
-    sum_top(paid),
-    sum_bottom(paid),
+    sum_top(fractions),
+    sum_bottom(fractions),
   )
 }
 
-proof fn Distribution.paid_from_is_taken(self, generation: Int) {
+proof fn Distribution.shares_from_are_taken(self, generation: Int) {
   require anyone_can_receive(@tree.members)
 
-  spec paid = @paid_from(generation)
+  spec fractions = @shares_from(generation)
   spec taken = taken_from(@tree.members, @weights(), generation, @tree.members.size)
 
-  claim sum_top(paid) * @scale() == taken * sum_bottom(paid)
+  claim sum_top(fractions) * @scale() == taken * sum_bottom(fractions)
 
   members = @tree.members
   weights = @weights()
   scale = @scale()
   later = @shares.filter(share => @generation_for(share) >= generation)
-  prove every index, fraction in paid { fraction.is_ratio(fraction.weight(scale), scale) } by {
+  prove every index, fraction in fractions { fraction.is_ratio(fraction.weight(scale), scale) } by {
     @share_is_weight(later[index])
   }
 
-  weights_add_up(paid, scale)
-  @paid_is_taken(i => generation_of(members, i) >= generation)
-  prove paid.sum(fraction => fraction.weight(scale)) == taken
+  weights_add_up(fractions, scale)
+  @shares_are_taken(i => generation_of(members, i) >= generation)
+  prove fractions.sum(fraction => fraction.weight(scale)) == taken
 }
 
 // Adding up part of the tree share by share is the same as adding it up member by member.
-proof fn Distribution.paid_is_taken(self, is_in: fn(Int) -> Bool) {
+proof fn Distribution.shares_are_taken(self, is_in: fn(Int) -> Bool) {
   require anyone_can_receive(@tree.members)
 
   spec members = @tree.members
@@ -151,24 +151,25 @@ proof fn Distribution.paid_is_taken(self, is_in: fn(Int) -> Bool) {
   )
 }
 
-proof fn Distribution.paid_branches_are_reached(self, generation: Int) {
+proof fn Distribution.branches_with_shares_are_reached(self, generation: Int) {
   require anyone_can_receive(@tree.members)
 
   spec members = @tree.members
 
-  claim @count_paid_branches(generation) == count_reached_in(members, generation, members.size)
+  claim @count_branches_with_shares(generation)
+    == count_reached_in(members, generation, members.size)
 
   prove every head in 0..members.size {
-    (@paid_in_branch(head).size > 0) == gets_portion(members, head)
+    (@shares_in_branch(head).size > 0) == gets_portion(members, head)
   } by {
-    @branch_is_paid_if_reached(head)
+    @branch_has_shares_if_reached(head)
   }
 }
 
-proof fn Distribution.branch_is_paid_if_reached(self, head: Int) {
+proof fn Distribution.branch_has_shares_if_reached(self, head: Int) {
   require anyone_can_receive(@tree.members), 0 <= head < @tree.members.size
 
-  claim (@paid_in_branch(head).size > 0) == gets_portion(@tree.members, head)
+  claim (@shares_in_branch(head).size > 0) == gets_portion(@tree.members, head)
 
   members = @tree.members
   in_branch = @shares.filter(share => is_in_branch(members, @recipient_of(share), head))

@@ -38,9 +38,9 @@ fn look_everyone_up(shape: Shape, recipients: Recipients, rule: Rule) {
   for n in 0..size {
     name = "{n}"
     takes = found.standing_of(name) == :takes
-    is_paid = found.share_of(name) != Fraction.zero()
+    has_share = found.share_of(name) != Fraction.zero()
     has_path = found.path_of(name) is not none
-    if is_paid != takes or has_path != takes or found.explain(name)?.has('\n') != takes {
+    if has_share != takes or has_path != takes or found.explain(name)?.has('\n') != takes {
       panic("the lookups disagree about {name}: {shape}, {recipients}, {rule}")
     }
 

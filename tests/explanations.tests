@@ -1,6 +1,6 @@
 // What each member is told about their share.
 import shares { Rule, distribute }
-import ./helpers/samples { family, family_with_one_paid_branch, larger_family, outline }
+import ./helpers/samples { family, family_with_one_taking_branch, larger_family, outline }
 
 test "a taker's explanation shows the working" {
   expect distribute(family(), :by_generation).explain("Flo") == """
@@ -54,7 +54,7 @@ test "by head, a portion is undivided if it's for all of the parent's takers" {
       Dee takes 1/4, undivided.
     """
 
-  expect distribute(family_with_one_paid_branch(), :by_head).explain("Flo") == """
+  expect distribute(family_with_one_taking_branch(), :by_head).explain("Flo") == """
     Flo receives 1/2 by head.
       Ada passes down the whole.
       Eve passes down 1, undivided.

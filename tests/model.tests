@@ -7,35 +7,35 @@ import ./helpers/drawing { Row, drawn_rows, tree_of }
 data Person { name: Text, can_receive: Bool, successors: List<Person> }
 
 // A fraction that's only reduced at the end, to compare it.
-data Amount { top: Nat, bottom: Nat }
+data Ratio { top: Nat, bottom: Nat }
 
-fn whole() -> Amount { Amount { top: Nat.from_u64(1), bottom: Nat.from_u64(1) } }
-fn Amount.times(self, n: Size) -> Amount { Amount { ..self, top: @top.mul(Nat.from_u64(u64(n))) } }
+fn whole() -> Ratio { Ratio { top: Nat.from_u64(1), bottom: Nat.from_u64(1) } }
+fn Ratio.times(self, n: Size) -> Ratio { Ratio { ..self, top: @top.mul(Nat.from_u64(u64(n))) } }
 
-fn Amount.over(self, n: Size) -> Amount {
-  Amount { ..self, bottom: @bottom.mul(Nat.from_u64(u64(n))) }
+fn Ratio.over(self, n: Size) -> Ratio {
+  Ratio { ..self, bottom: @bottom.mul(Nat.from_u64(u64(n))) }
 }
 
 // Cancels by `Nat.gcd`, which the package doesn't use.
-fn Amount.in_lowest_terms(self) -> Amount {
+fn Ratio.in_lowest_terms(self) -> Ratio {
   divisor = @top.gcd(@bottom)
-  Amount {
+  Ratio {
     top: @top.div_rem(divisor)?.quotient else panic("the bottom isn't zero"),
     bottom: @bottom.div_rem(divisor)?.quotient else panic("the bottom isn't zero"),
   }
 }
 
-// Whether the fraction is this amount, in lowest terms.
-fn Amount.equals(self, fraction: Fraction) -> Bool {
-  @in_lowest_terms() == Amount { top: fraction.numerator, bottom: fraction.denominator }
+// Whether the fraction is this ratio, in lowest terms.
+fn Ratio.equals(self, fraction: Fraction) -> Bool {
+  @in_lowest_terms() == Ratio { top: fraction.numerator, bottom: fraction.denominator }
 }
 
-fn Amount.is_less_than(self, other: Amount) -> Bool {
+fn Ratio.is_less_than(self, other: Ratio) -> Bool {
   @top.mul(other.bottom).compare(other.top.mul(@bottom)) < 0
 }
 
-fn Amount.printed(self) -> Text {
-  Amount { top, bottom } = @in_lowest_terms()
+fn Ratio.printed(self) -> Text {
+  Ratio { top, bottom } = @in_lowest_terms()
   "{top}/{bottom}".trim_suffix("/1")
 }
 
@@ -43,24 +43,24 @@ fn has_recipient(person: Person) -> Bool {
   person.can_receive or person.successors.any(has_recipient)
 }
 
-fn by_branch(person: Person, amount: Amount) -> List<(Text, Amount)> {
-  if person.can_receive { return [(person.name, amount)] }
+fn by_branch(person: Person, portion: Ratio) -> List<(Text, Ratio)> {
+  if person.can_receive { return [(person.name, portion)] }
   branches = person.successors.filter(has_recipient)
-  branches.flat_map(branch => by_branch(branch, amount.over(branches.size)))
+  branches.flat_map(branch => by_branch(branch, portion.over(branches.size)))
 }
 
 fn takers(person: Person) -> List<Text> {
   if person.can_receive { [person.name] } else { person.successors.flat_map(takers) }
 }
 
-fn by_head(root: Person) -> List<(Text, Amount)> {
+fn by_head(root: Person) -> List<(Text, Ratio)> {
   names = takers(root)
   names.map(name => (name, whole().over(names.size)))
 }
 
 // As in section 2-106 of the Uniform Probate Code, the pool is divided at the nearest generation
 // that has a taker.
-fn by_generation(generation: [Person], pool: Amount) -> List<(Text, Amount)> {
+fn by_generation(generation: [Person], pool: Ratio) -> List<(Text, Ratio)> {
   if generation.is_empty() { return [] }
   taking = generation.filter(person => person.can_receive)
   gone = generation.filter(person => not person.can_receive and has_recipient(person))
@@ -70,7 +70,7 @@ fn by_generation(generation: [Person], pool: Amount) -> List<(Text, Amount)> {
   taking.map(person => (person.name, portion)) + by_generation(next, portion.times(gone.size))
 }
 
-fn model_shares(root: Person, rule: Rule) -> List<(Text, Amount)> {
+fn model_shares(root: Person, rule: Rule) -> List<(Text, Ratio)> {
   match rule {
     :by_branch => by_branch(root, whole())
     :by_head => by_head(root)
@@ -84,13 +84,13 @@ fn line_down_to(person: Person, name: Str) -> List<Person> {
   if below.is_empty() { [] } else { [person] + below }
 }
 
-data ModelStep { name: Text, pooled: Size, ways: Size, amount: Amount }
+data ModelStep { name: Text, pooled: Size, ways: Size, portion: Ratio }
 
 // Walks down to a taker, and counts heads at each step.
 fn model_path(root: Person, rule: Rule, taker: Str) -> List<ModelStep> {
   line = line_down_to(root, taker)
-  var amount = whole()
-  var path: List<ModelStep> = [ModelStep { name: root.name, pooled: 1, ways: 1, amount }]
+  var portion = whole()
+  var path: List<ModelStep> = [ModelStep { name: root.name, pooled: 1, ways: 1, portion }]
   var generation: List<Person> = [root]
   for index in 1..line.size {
     gone = generation.filter(person => not person.can_receive)
@@ -101,8 +101,8 @@ fn model_path(root: Person, rule: Rule, taker: Str) -> List<ModelStep> {
       :by_generation => (gone.size, generation.size)
     }
 
-    amount = amount.times(pooled).over(ways)
-    path.push(ModelStep { name: line[index].name, pooled, ways, amount })
+    portion = portion.times(pooled).over(ways)
+    path.push(ModelStep { name: line[index].name, pooled, ways, portion })
   }
 
   path
@@ -133,7 +133,7 @@ fn model_derivation(root: Person, rule: Rule, taker: Str) -> Text {
       continue
     }
 
-    above = path[index - 1].amount.printed()
+    above = path[index - 1].portion.printed()
     parent = path[index - 1].name
     source = match (rule, step.pooled, step.ways) {
       (:by_head, pooled, ways) if pooled == ways => "undivided"
@@ -144,7 +144,7 @@ fn model_derivation(root: Person, rule: Rule, taker: Str) -> Text {
       (_, pooled, ways) => "from {pooled} pooled portions of {above} split {ways} ways"
     }
 
-    lines.push("{start} {step.amount.printed()}, {source}.")
+    lines.push("{start} {step.portion.printed()}, {source}.")
   }
 
   lines.join("\n")
@@ -165,7 +165,7 @@ fn expect_true_path(root: Person, rule: Rule, share: Share, path: [Step]) {
   expected = model_path(root, rule, share.recipient)
   expect path.map(step => (step.name, step.pooled, step.ways))
     == expected.map(step => (step.name, step.pooled, step.ways))
-  for index, step in path { expect expected[index].amount.equals(step.portion) }
+  for index, step in path { expect expected[index].portion.equals(step.portion) }
   expect path.last()?.portion == share.fraction
 }
 
@@ -177,9 +177,9 @@ fn total_of(fractions: [Fraction]) -> Fraction {
 
 // Lays all the takers' paths side by side, as heirs who compare theirs would.
 fn expect_paths_add_up(root: Person, distribution: Distribution) {
-  paid = Map.of(distribution.shares, share => (share.recipient, share.fraction))
+  taken = Map.of(distribution.shares, share => (share.recipient, share.fraction))
   var generations = List<Map<Text, Fraction>>()
-  for taker, _ in paid {
+  for taker, _ in taken {
     path = distribution.path_of(taker) else panic("a taker has a path")
     generations.grow_to(path.size, Map())
     for index, step in path {
@@ -191,10 +191,10 @@ fn expect_paths_add_up(root: Person, distribution: Distribution) {
   for shown in generations {
     expect total_of(shown.values() + taken_earlier) == Fraction.one()
     for name, portion in shown {
-      if paid.get(name) is some(share) { taken_earlier.push(share) }
+      if taken.get(name) is some(share) { taken_earlier.push(share) }
       if distribution.rule is :by_head {
         line = line_down_to(root, name)
-        expect portion == total_of(takers(line[line.size - 1]).map(taker => paid[taker]))
+        expect portion == total_of(takers(line[line.size - 1]).map(taker => taken[taker]))
       }
     }
   }
@@ -204,8 +204,8 @@ fn expect_paths_add_up(root: Person, distribution: Distribution) {
 fn expect_true_lookups(root: Person, rule: Rule, member_count: Size, distribution: Distribution) {
   for position in 0..member_count {
     name = "{position}"
-    paid = distribution.shares.first_where(share => share.recipient == name)
-    expect distribution.share_of(name) == (paid?.fraction else Fraction.zero())
+    listed = distribution.shares.first_where(share => share.recipient == name)
+    expect distribution.share_of(name) == (listed?.fraction else Fraction.zero())
     expect (distribution.path_of(name) is not none) == takers(root).has(name)
     expect distribution.explain(name) == model_explanation(root, rule, name)
   }
@@ -245,8 +245,8 @@ fn expect_true_comparison(root: Person, comparison: Comparison) {
   for index, row in comparison.rows {
     name = row.recipient
     var most = due[:by_branch][name]
-    for _, amounts in due {
-      if most.is_less_than(amounts[name]) { most = amounts[name] }
+    for _, portions in due {
+      if most.is_less_than(portions[name]) { most = portions[name] }
     }
 
     best = Rule.all.filter(rule => not due[rule][name].is_less_than(most))
@@ -281,8 +281,8 @@ fn expect_agreement(rows: [Row]) {
     expect compared == found.map(share => (share.recipient, share.fraction))
     for share in found {
       expect_true_path(root, rule, share, distribution.path_of(share.recipient) else [])
-      amount = expected[share.recipient]
-      expect amount.equals(share.fraction)
+      portion = expected[share.recipient]
+      expect portion.equals(share.fraction)
     }
   }
 }

@@ -1,6 +1,6 @@
 // The steps from the root to each recipient.
 import shares { Fraction, Rule, Step, Tree, distribute }
-import ./helpers/samples { family, family_with_one_paid_branch, larger_family, outline }
+import ./helpers/samples { family, family_with_one_taking_branch, larger_family, outline }
 
 fn steps_to(name: Str, rule: Rule, tree: Tree = family()) -> List<Text> {
   path = distribute(tree, rule).path_of(name) else panic("{name} takes")
@@ -19,7 +19,7 @@ test "by head, a step counts the takers in a branch, however far down they are" 
 }
 
 test "by head, a branch that has all the takers still counts them" {
-  expect steps_to("Flo", :by_head, family_with_one_paid_branch())
+  expect steps_to("Flo", :by_head, family_with_one_taking_branch())
     == ["Ada *1/1 = 1", "Eve *2/2 = 1", "Flo *1/2 = 1/2"]
 }
 

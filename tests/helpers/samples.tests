@@ -59,4 +59,4 @@ pub fn larger_family() -> Tree {
     """)
 }
 
-pub fn family_with_one_paid_branch() -> Tree { outline("Ada\n  Eve\n    Flo*\n    Gus*\n  Hal") }
+pub fn family_with_one_taking_branch() -> Tree { outline("Ada\n  Eve\n    Flo*\n    Gus*\n  Hal") }
