@@ -42,10 +42,10 @@ pub fn Distribution.explain(self, name: Str) -> Text? {
   subject = printable(name)
   position = @tree.position_of(name) else {
     if @fallback != name { return none }
-    return if @standings[0].is_reached() {
-      "{subject} receives nothing as the fallback, because someone in the tree can receive."
-    } else {
+    return if needs_fallback(@standings) {
       "{subject} receives the whole as the fallback, because nobody in the tree can receive."
+    } else {
+      "{subject} receives nothing as the fallback, because someone in the tree can receive."
     }
   }
 

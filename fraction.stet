@@ -179,6 +179,10 @@ internal spec fn add_up_to_one(fractions: [Fraction]) -> Bool {
   sum_top(fractions) == sum_bottom(fractions)
 }
 
+internal spec fn are_above_zero(fractions: [Fraction]) -> Bool {
+  every fraction in fractions { fraction.top() > 0 }
+}
+
 internal spec fn have_equal_sums(left: [Fraction], right: [Fraction]) -> Bool {
   sum_top(left) * sum_bottom(right) == sum_top(right) * sum_bottom(left)
 }

@@ -33,7 +33,7 @@ pub fn Distribution.path_of(self, name: Str) -> List<Step>? {
     return if @standings[position] is :takes { @path_to(position) } else { none }
   }
 
-  if @fallback != name or @standings[0].is_reached() { return none }
+  if @fallback != name or not needs_fallback(@standings) { return none }
   [Step { name, pooled: 1, ways: 1, portion: Fraction.one() }]
 }
 

@@ -122,8 +122,6 @@ fn Distribution.pay_once(self, total: Amount, favored: Str?) -> Payout {
   Payout { total, allotments: payees.allot(round_once(payees.fractions(), total, index)), payees }
 }
 
-fn Distribution.knows(self, name: Str) -> Bool { @tree.has(name) or @fallback == name }
-
 // Returns zero for a member or a fallback who has no share, and none for any other name.
 pub fn Payout.amount_of(self, name: Str) -> Int? {
   claim never panics
@@ -176,8 +174,6 @@ fn Payees.amount_of(self, name: Str, allotments: [Allotment]) -> Int? {
 }
 
 // The claims are written in terms of these definitions, which are never compiled.
-
-spec fn fractions_of(shares: [Share]) -> [Fraction] { shares.map(share => share.fraction) }
 
 spec fn amounts_in(allotments: [Allotment]) -> [Int] {
   allotments.map(allotment => Int(allotment.amount))

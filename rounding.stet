@@ -1,7 +1,7 @@
 // Turns exact shares of an amount into whole units. Each function takes shares that add up to one,
 // and knows a recipient by the index of theirs.
 import big { Nat }
-import ./fraction { Fraction, add_up_to_one, divide, sum_bottom, sum_top }
+import ./fraction { Fraction, add_up_to_one, are_above_zero, divide, sum_bottom, sum_top }
 
 part proofs/rounding
 
@@ -11,7 +11,8 @@ pub type Amount = Int where 0 <= it <= 1_000_000_000_000_000_000
 // Rounds each due down, and gives the units left over to those who lost most by that. The `favored`
 // recipient goes first, if they lost anything.
 internal fn round_once(shares: [Fraction], total: Amount, favored: Size?) -> List<Amount> {
-  proved require are_shares(shares), if favored is some(index) { index < shares.size }
+  proved require add_up_to_one(shares), are_above_zero(shares)
+  proved require if favored is some(index) { index < shares.size }
 
   claim never panics except ["deep recursion"]
   claim terminates
@@ -50,7 +51,8 @@ internal fn round_once(shares: [Fraction], total: Amount, favored: Size?) -> Lis
 // A unit can't be taken back, so one that's paid early could leave a later payment too small to
 // bring everyone up to their due. Serving the soonest deadline first is what prevents that.
 internal fn round_running(shares: [Fraction], paid: [Amount], total: Amount) -> List<Amount> {
-  proved require are_shares(shares), paid.size == shares.size, paid.sum() <= total
+  proved require add_up_to_one(shares), are_above_zero(shares)
+  proved require paid.size == shares.size, paid.sum() <= total
   proved require are_close(shares, paid.sum(), paid), can_keep_up(shares, paid, paid.sum())
 
   claim never panics except ["deep recursion"]
@@ -109,7 +111,7 @@ type Due { units: Amount, remainder: Nat, denominator: Nat }
   claim @remainder.value() < @denominator.value()
 
 fn dues_on(total: Amount, shares: [Fraction]) -> List<Due> {
-  proved require are_shares(shares)
+  proved require add_up_to_one(shares), are_above_zero(shares)
 
   claim never panics except ["deep recursion"]
   claim are_dues(result, shares, total)
@@ -275,10 +277,6 @@ fn overtakes(dues: [Due], ranks: [Nat], a: Size, b: Size) -> Bool {
 fn times(number: Nat, factor: Int) -> Nat { number.mul(Nat.from_u64(u64(factor))) }
 
 // The claims are written in terms of these definitions, which are never compiled.
-
-internal spec fn are_shares(shares: [Fraction]) -> Bool {
-  add_up_to_one(shares) and every share in shares { share.top() > 0 }
-}
 
 // How far an amount is below a share's exact due on a total, where `share.bottom()` is one unit.
 internal spec fn shortfall(share: Fraction, total: Int, amount: Int) -> Int {

@@ -4,23 +4,23 @@ pub module
 
 import unicode
 import ./fraction {
-  add_up_to_one, have_total_weight, equal_ratios_agree, equal_values_are_equal_fractions,
-  have_equal_sums, one_is_largest, sum_bottom, weights_add_up, sum_top, weights_keep_order,
-  weights_make_one,
+  add_up_to_one, are_above_zero, equal_ratios_agree, equal_values_are_equal_fractions,
+  have_equal_sums, have_total_weight, one_is_largest, sum_bottom, sum_top, weights_add_up,
+  weights_keep_order, weights_make_one,
 }
 import ./names { is_right_to_left, printable, spelled }
 import ./rounding {
-  are_close, are_shares, can_keep_up, compare_with_due, empty_account_keeps_up, is_rounded_favoring,
-  others_are_rounded_alike, is_rounded_once, is_rounded_running, shortfall, round_once,
-  round_running,
+  are_close, can_keep_up, compare_with_due, empty_account_keeps_up, is_rounded_favoring,
+  is_rounded_once, is_rounded_running, others_are_rounded_alike, round_once, round_running,
+  shortfall,
 }
 import ./rule {
-  Split, weights_of, are_weights, are_portions, are_splits, at, branch_takes_its_weight,
-  count_passing_in, count_reached_in, count_reached_successors, count_takers_in, due_bottom,
-  due_top, find_portions, find_splits, follows, generation_gets_what_is_left, generation_is_even,
-  heads_are_even, is_due, later_gets_no_more, portion_is_due, pooled_for, portions_are_weights,
-  reaching, rest_is_divided_evenly, siblings_are_even, sums_match, taken_before, taken_from,
-  taken_in_branch, takers_get_the_whole, ways_for,
+  Split, are_portions, are_splits, are_weights, at, branch_takes_its_weight, count_passing_in,
+  count_reached_in, count_reached_successors, count_takers_in, due_bottom, due_top, find_portions,
+  find_splits, follows, generation_gets_what_is_left, generation_is_even, heads_are_even, is_due,
+  later_gets_no_more, pooled_for, portion_is_due, portions_are_weights, reaching,
+  rest_is_divided_evenly, siblings_are_even, sums_match, taken_before, taken_from, taken_in_branch,
+  takers_get_the_whole, ways_for, weights_of,
 }
 import ./standing {
   ancestor_can_receive, anyone_can_receive, are_standings, are_takers_above, branch_has_recipient,
@@ -62,13 +62,16 @@ pub type Distribution {
   splits: List<Split>,
   portions: List<Fraction>,
 }
+  // The shares, including any fallback's, add up to exactly one, which is the spec's first rule.
+  claim add_up_to_one(fractions_of(@shares))
+  claim are_above_zero(fractions_of(@shares))
+
   claim are_standings(@tree.members, @standings)
   claim are_takers_above(@tree.members, @takers_above)
   claim are_splits(@tree.members, @rule, @splits)
   claim are_portions(@tree.members, @splits, @portions)
   claim are_due(@shares, @tree.members, @rule, @fallback)
   claim go_to_exactly_the_entitled(@shares, @tree.members)
-  claim are_shares(@shares.map(share => share.fraction))
 
 // Nobody in the tree can receive, and no fallback can take their place.
 pub type NoRecipient = no_fallback | fallback_cannot_receive(Text)
@@ -94,10 +97,8 @@ pub fn distribute(tree: Tree, rule: Rule, fallback: Str? = none) -> Distribution
     == (anyone_can_receive(tree.members) or fallback is some(name) and not tree.has(name))
   claim if fails :no_fallback { fallback is none }
   claim if fails :fallback_cannot_receive(culprit) { fallback == culprit }
-  claim if succeeds { add_up_to_one(result.shares.map(share => share.fraction)) }
   claim if succeeds { are_due(result.shares, tree.members, rule, fallback) }
   claim if succeeds { go_to_exactly_the_entitled(result.shares, tree.members) }
-  claim if succeeds { result.shares.all(share => share.fraction.top() > 0) }
   claim if succeeds {
     result.rule == rule and result.fallback == fallback and identical(result.tree, tree)
   }
@@ -113,26 +114,28 @@ pub fn distribute(tree: Tree, rule: Rule, fallback: Str? = none) -> Distribution
     portion_is_due(tree.members, rule, splits, portions, position)
   }
 
-  shares: List<Share> = if standings[0].is_reached() {
-    takers_shares(tree, standings, portions)
-  } else {
+  shares: List<Share> = if needs_fallback(standings) {
     [fallback_share(tree, fallback)]
+  } else {
+    takers_shares(tree, standings, portions)
   }
 
-  prove add_up_to_one(shares.map(share => share.fraction)) by {
-    if standings[0].is_reached() {
-      takers_get_the_whole(
-        tree.members,
-        rule,
-        splits,
-        portions,
-        shares.map(share => share.fraction),
-      )
+  prove add_up_to_one(fractions_of(shares)) by {
+    if not needs_fallback(standings) {
+      takers_get_the_whole(tree.members, rule, splits, portions, fractions_of(shares))
     }
   }
 
   takers_above = find_takers_above(tree, standings)
   Distribution { rule, shares, fallback, tree, standings, takers_above, splits, portions }
+}
+
+// Whether nobody in the tree can receive. If anyone can, the root either takes the whole or passes
+// it down, so its standing alone tells.
+fn needs_fallback(standings: [Standing]) -> Bool {
+  proved require standings.size > 0
+
+  not standings[0].is_reached()
 }
 
 fn fallback_share(tree: Tree, fallback: Str?) -> Share fails NoRecipient {
@@ -162,6 +165,9 @@ fn takers_shares(tree: Tree, standings: [Standing], portions: [Fraction]) -> Lis
   shares
 }
 
+// Whether a name is the fallback's, or a member's in the tree as it was distributed.
+fn Distribution.knows(self, name: Str) -> Bool { @tree.has(name) or @fallback == name }
+
 // Returns zero for a member or a fallback who gets nothing, and none for any other name.
 pub fn Distribution.share_of(self, name: Str) -> Fraction? {
   claim never panics
@@ -186,7 +192,7 @@ pub fn Distribution.share_of(self, name: Str) -> Fraction? {
   }
 
   if @fallback != name { return none }
-  if @standings[0].is_reached() { Fraction.zero() } else { Fraction.one() }
+  if needs_fallback(@standings) { Fraction.one() } else { Fraction.zero() }
 }
 
 // Says whether a member takes, or why not. Returns none for a name that isn't in the tree.
@@ -202,6 +208,8 @@ pub fn Distribution.standing_of(self, name: Str) -> Standing? {
 }
 
 // The claims are written in terms of these definitions, which are never compiled.
+
+spec fn fractions_of(shares: [Share]) -> [Fraction] { shares.map(share => share.fraction) }
 
 spec fn lists_takers(shares: [Share], members: [Member], portions: [Fraction], end: Int) -> Bool {
   end <= members.size

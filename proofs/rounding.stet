@@ -118,9 +118,8 @@ proof fn enough_are_below(shares: [Fraction], total: Int, dues: [Due], amounts: 
 // came after everyone who needs one by then, so nobody needs more than their share of the new
 // money.
 proof fn keeps_up(shares: [Fraction], paid: [Int], total: Int, amounts: [Int], later: Int) {
-  require are_shares(shares),
-    paid.size == shares.size,
-    is_rounded_running(shares, paid, total, amounts)
+  require add_up_to_one(shares), are_above_zero(shares)
+  require paid.size == shares.size, is_rounded_running(shares, paid, total, amounts)
   require if later >= total { brought_up(shares, paid, later).sum() <= later }
 
   claim if later >= total { brought_up(shares, amounts, later).sum() <= later }
@@ -156,7 +155,8 @@ proof fn needs_only_its_share(share: Fraction, total: Int, amount: Int, later: I
 }
 
 internal proof fn empty_account_keeps_up(shares: [Fraction], paid: [Int]) {
-  require are_shares(shares), paid.size == shares.size, every amount in paid { amount == 0 }
+  require add_up_to_one(shares), are_above_zero(shares)
+  require paid.size == shares.size, every amount in paid { amount == 0 }
 
   claim can_keep_up(shares, paid, 0)
 
