@@ -24,11 +24,10 @@ internal fn round_once(shares: [Fraction], total: Amount, favored: Size?) -> Lis
 
   dues = dues_on(total, shares)
   var amounts = dues.map(due => due.units)
-  var ranks = dues.map(rank_by_loss)
-  if favored is some(index) { ranks[index] = Nat.zero() }  // Every loss has a rank above zero.
+  priority = Priority.by_loss(favored, dues.map(inverse_loss))
   proof sum_is_at_most(shares, total, amounts)
   proof enough_are_below(shares, total, dues, amounts)
-  hand_out_rest(edit amounts, total, dues, ranks)
+  hand_out_rest(edit amounts, total, dues, priority)
   prove every a in 0..dues.size {
     every b in 0..dues.size {
       if a != favored and amounts[a] > dues[a].units and amounts[b] == dues[b].units {
@@ -36,7 +35,7 @@ internal fn round_once(shares: [Fraction], total: Amount, favored: Size?) -> Lis
       }
     }
   } by {
-    ranks_follow_losses(shares, total, dues, ranks, favored)
+    losses_set_the_order(shares, total, dues, priority, favored)
   }
 
   prove if favored is some(index) { shortfall(shares[index], total, amounts[index]) <= 0 } by {
@@ -65,15 +64,16 @@ internal fn round_running(shares: [Fraction], paid: [Amount], total: Amount) -> 
   dues = dues_on(total, shares)
   var amounts = List.filled_by(dues.size, index => Amount(max(paid[index], dues[index].units)))
   deadlines = List.filled_by(dues.size, index => falls_due_at(dues[index].units + 1, shares[index]))
+  priority = Priority.by_deadline(deadlines)
   prove amounts == brought_up(shares, paid, total)
   proof enough_are_below(shares, total, dues, amounts)
-  hand_out_rest(edit amounts, total, dues, deadlines)
-  proof deadlines_set_the_order(shares, total, dues, deadlines)
+  hand_out_rest(edit amounts, total, dues, priority)
+  proof deadlines_set_the_order(shares, total, dues, priority)
   prove every a in 0..dues.size {
     every b in 0..dues.size {
       if amounts[a] > brought_up(shares, paid, total)[a]
           and shortfall(shares[b], total, amounts[b]) > 0 {
-        is_below(dues, amounts, b) and is_ahead(dues, deadlines, a, b)
+        is_below(dues, amounts, b) and is_ahead(dues, priority, a, b)
       }
     }
   }
@@ -142,18 +142,33 @@ fn Due.loses_more_than(self, other: Due) -> Bool {
   @remainder.mul(other.denominator).compare(other.remainder.mul(@denominator)) > 0
 }
 
-// A larger loss never has a higher rank, so ranks don't change who goes first. But they tell nearly
-// all unequal losses apart, and for shares with long terms, they're much quicker to compare.
-fn rank_by_loss(due: Due) -> Nat {
-  claim result.value() == due.rank()
+// Who goes first in line for the units left over. Each list has an item for every recipient.
+type Priority =
+  // The person named, if any, and then whoever lost most by rounding down. The inverse losses only
+  // make that quicker to tell.
+  | by_loss(favored: Size?, inverse_losses: List<Nat?>)
+  // Whoever's next unit falls due at the lowest total, and then whoever lost most.
+  | by_deadline(deadlines: List<Nat>)
 
-  if due.remainder.is_zero() { return Nat.zero() }  // They aren't in line.
-  divide(times(due.denominator, 1 << 32), due.remainder).quotient
+// How many binary places an inverse loss keeps. These tell nearly all unequal losses apart. Any
+// other number would give the same order, since losses with equal inverses are compared exactly.
+const inverse_loss_places = 32
+
+// One over the part of a unit that a due loses by rounding down, or none if it loses nothing. For
+// shares with long terms, these are much quicker to compare than the losses. They're inverted
+// because a deep tree's losses can be too small to show in that many places.
+fn inverse_loss(due: Due) -> Nat? {
+  claim due.has_inverse_loss(result)
+
+  if due.remainder.is_zero() { return none }
+  divide(due.denominator.shl(inverse_loss_places), due.remainder).quotient
 }
 
-// Gives one unit each to those at the front of the line, until the amounts come to the total.
-fn hand_out_rest(edit amounts: List<Amount>, total: Amount, dues: [Due], ranks: [Nat]) {
-  proved require dues.size > 0, amounts.size == dues.size, ranks.size == dues.size
+// Brings `amounts` up to `total`, given that each is already at least its due, rounded down. Those
+// who are still below their exact due line up by `priority`, and get one unit each, from the front,
+// until none is left.
+fn hand_out_rest(edit amounts: List<Amount>, total: Amount, dues: [Due], priority: Priority) {
+  proved require dues.size > 0, amounts.size == dues.size, priority.is_for(dues)
   proved require amounts.sum() <= total <= amounts.sum() + count_below(dues, amounts, dues.size)
 
   claim never panics except ["deep recursion"]
@@ -166,12 +181,12 @@ fn hand_out_rest(edit amounts: List<Amount>, total: Amount, dues: [Due], ranks: 
   claim every a in 0..dues.size {
     every b in 0..dues.size {
       if amounts[a] > (old amounts)[a] and is_below(dues, amounts, b) {
-        is_ahead(dues, ranks, a, b)
+        is_ahead(dues, priority, a, b)
       }
     }
   }
 
-  line = line_up(dues, amounts, ranks, 0, dues.size)
+  line = line_up(dues, amounts, priority, 0, dues.size)
   left_over = total - amounts.sum()
   for served, index in line[..left_over] {
     invariant amounts.size == dues.size and amounts.sum() == (old amounts).sum() + served
@@ -187,11 +202,17 @@ fn hand_out_rest(edit amounts: List<Amount>, total: Amount, dues: [Due], ranks: 
   }
 }
 
-// Returns those in `start..end` who are below their due, by lowest rank, then by largest loss, and
-// then as they're listed. It's a merge sort of its own, because `sort_with` can't be proved to sort
-// by a comparison that multiplies Nats.
-fn line_up(dues: [Due], amounts: [Amount], ranks: [Nat], start: Size, end: Size) -> List<Size> {
-  proved require amounts.size == dues.size, ranks.size == dues.size, start < end <= dues.size
+// Returns those in `start..end` who are below their due, in order of priority, and in a tie, as
+// they're listed. It's a merge sort of its own, because `sort_with` can't be proved to sort by a
+// comparison that multiplies Nats.
+fn line_up(
+  dues: [Due],
+  amounts: [Amount],
+  priority: Priority,
+  start: Size,
+  end: Size,
+) -> List<Size> {
+  proved require amounts.size == dues.size, priority.is_for(dues), start < end <= dues.size
   decreases end - start
 
   claim never panics except ["deep recursion"]
@@ -202,7 +223,7 @@ fn line_up(dues: [Due], amounts: [Amount], ranks: [Nat], start: Size, end: Size)
     if is_below(dues, amounts, index) { result.has(index) }
   }
 
-  claim is_in_order(result, dues, ranks)
+  claim is_in_order(result, dues, priority)
 
   if end - start == 1 {
     is_waiting = amounts[start] == dues[start].units and not dues[start].remainder.is_zero()
@@ -212,47 +233,48 @@ fn line_up(dues: [Due], amounts: [Amount], ranks: [Nat], start: Size, end: Size)
   middle = (start + end) / 2
 
   // allow(deep-input): the range halves with each call, so a million recipients take 20 levels.
-  earlier = line_up(dues, amounts, ranks, start, middle)
-  later = line_up(dues, amounts, ranks, middle, end)
-  merged(earlier, later, dues, ranks)
+  earlier = line_up(dues, amounts, priority, start, middle)
+  later = line_up(dues, amounts, priority, middle, end)
+  merged(earlier, later, dues, priority)
 }
 
-fn merged(earlier: [Size], later: [Size], dues: [Due], ranks: [Nat]) -> List<Size> {
-  proved require ranks.size == dues.size
+fn merged(earlier: [Size], later: [Size], dues: [Due], priority: Priority) -> List<Size> {
+  proved require priority.is_for(dues)
   proved require (every a in earlier { a < dues.size }), every b in later { b < dues.size }
   proved require every a in earlier {
     every b in later { a < b }
   }
 
-  proved require is_in_order(earlier, dues, ranks), is_in_order(later, dues, ranks)
+  proved require is_in_order(earlier, dues, priority), is_in_order(later, dues, priority)
 
   claim never panics except ["deep recursion"]
   claim result.size == earlier.size + later.size
   claim every index in result { earlier.has(index) or later.has(index) }
   claim every index in earlier { result.has(index) }
   claim every index in later { result.has(index) }
-  claim is_in_order(result, dues, ranks)
+  claim is_in_order(result, dues, priority)
 
-  proof being_ahead_is_an_order(dues, ranks)
+  proof being_ahead_is_an_order(dues, priority)
   var line = List<Size>(), i = 0, j = 0
+  line.reserve(earlier.size + later.size)
   while i < earlier.size or j < later.size {
     invariant 0 <= i <= earlier.size and 0 <= j <= later.size and line.size == i + j
     invariant every k in 0..i { line.has(earlier[k]) }
     invariant every k in 0..j { line.has(later[k]) }
 
     // The line so far is in order, and all of it is ahead of everyone who's still to join.
-    invariant is_in_order(line, dues, ranks)
+    invariant is_in_order(line, dues, priority)
     invariant every index in line {
-      every k in i..earlier.size { is_ahead(dues, ranks, index, earlier[k]) }
+      every k in i..earlier.size { is_ahead(dues, priority, index, earlier[k]) }
     }
 
     invariant every index in line {
-      every k in j..later.size { is_ahead(dues, ranks, index, later[k]) }
+      every k in j..later.size { is_ahead(dues, priority, index, later[k]) }
     }
 
     decreases earlier.size - i + later.size - j
 
-    if i == earlier.size or j < later.size and overtakes(dues, ranks, later[j], earlier[i]) {
+    if i == earlier.size or j < later.size and overtakes(dues, priority, later[j], earlier[i]) {
       line.push(later[j])
       j += 1
     } else {
@@ -264,13 +286,27 @@ fn merged(earlier: [Size], later: [Size], dues: [Due], ranks: [Nat]) -> List<Siz
   line
 }
 
-fn overtakes(dues: [Due], ranks: [Nat], a: Size, b: Size) -> Bool {
-  proved require ranks.size == dues.size, b < a < dues.size
+// Whether recipient `a` goes ahead of `b`, who is listed earlier.
+fn overtakes(dues: [Due], priority: Priority, a: Size, b: Size) -> Bool {
+  proved require priority.is_for(dues), b < a < dues.size
 
-  claim result == is_ahead(dues, ranks, a, b)
-  claim result != is_ahead(dues, ranks, b, a)
+  claim result == is_ahead(dues, priority, a, b)
+  claim result != is_ahead(dues, priority, b, a)
 
-  order = ranks[a].compare(ranks[b])
+  order = match priority {
+    :by_loss(favored, inverse_losses) => {
+      if a == favored or b == favored { return a == favored }
+      proof inverse_follows_loss(dues[a], dues[b])
+      proof inverse_follows_loss(dues[b], dues[a])
+      if inverse_losses[a] is some(first) and inverse_losses[b] is some(second) {
+        first.compare(second)
+      } else {
+        0
+      }
+    }
+    :by_deadline(deadlines) => deadlines[a].compare(deadlines[b])
+  }
+
   order < 0 or order == 0 and dues[a].loses_more_than(dues[b])
 }
 

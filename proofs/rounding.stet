@@ -16,10 +16,24 @@ spec fn Due.exceeds(self, other: Due) -> Bool {
   @remainder.value() * other.denominator.value() > other.remainder.value() * @denominator.value()
 }
 
-spec fn Due.rank(self) -> Int {
-  claim if @remainder.value() > 0 { result > 0 }
+spec fn Due.inverted(self) -> Int {
+  if @remainder.value() == 0 { return 0 }
+  @denominator.value() * 2.power(inverse_loss_places) / @remainder.value()
+}
 
-  if @remainder.value() == 0 { 0 } else { @denominator.value() * (1 << 32) / @remainder.value() }
+spec fn Due.has_inverse_loss(self, inverse: Nat?) -> Bool {
+  match inverse {
+    some(found) => @remainder.value() > 0 and found.value() == @inverted()
+    none => @remainder.value() == 0
+  }
+}
+
+spec fn Priority.is_for(self, dues: [Due]) -> Bool {
+  match self {
+    :by_loss(_, inverse_losses) => inverse_losses.size == dues.size
+      and every index, due in dues { due.has_inverse_loss(inverse_losses[index]) }
+    :by_deadline(deadlines) => deadlines.size == dues.size
+  }
 }
 
 spec fn is_below(dues: [Due], amounts: [Int], index: Int) -> Bool {
@@ -30,17 +44,25 @@ spec fn count_below(dues: [Due], amounts: [Int], end: Int) -> Int {
   range_list(0, end).count(index => is_below(dues, amounts, index))
 }
 
-spec fn is_ahead(dues: [Due], ranks: [Nat], a: Int, b: Int) -> Bool {
+spec fn is_ahead(dues: [Due], priority: Priority, a: Int, b: Int) -> Bool {
   opaque
 
-  if not (0 <= a < dues.size and 0 <= b < dues.size and ranks.size == dues.size) { return false }
-  if ranks[a].value() != ranks[b].value() { return ranks[a].value() < ranks[b].value() }
+  if not (0 <= a < dues.size and 0 <= b < dues.size) { return false }
+  match priority {
+    :by_loss(favored, _) => if a == favored or b == favored { return b != favored }
+    :by_deadline(deadlines) => {
+      first = deadlines.get(a) else return false
+      second = deadlines.get(b) else return false
+      if first.value() != second.value() { return first.value() < second.value() }
+    }
+  }
+
   dues[a].exceeds(dues[b]) or not dues[b].exceeds(dues[a]) and a < b
 }
 
-spec fn is_in_order(line: [Int], dues: [Due], ranks: [Nat]) -> Bool {
+spec fn is_in_order(line: [Int], dues: [Due], priority: Priority) -> Bool {
   every j in 0..line.size {
-    every i in 0..j { is_ahead(dues, ranks, line[i], line[j]) }
+    every i in 0..j { is_ahead(dues, priority, line[i], line[j]) }
   }
 }
 
@@ -169,60 +191,56 @@ internal proof fn empty_account_keeps_up(shares: [Fraction], paid: [Int]) {
   }
 }
 
-proof fn ranks_follow_losses(
+proof fn losses_set_the_order(
   shares: [Fraction],
   total: Int,
   dues: [Due],
-  ranks: [Nat],
+  priority: Priority,
   favored: Size?,
 ) {
-  require are_dues(dues, shares, total), ranks.size == dues.size
-  require every index, due in dues {
-    ranks[index].value() == if index == favored { 0 } else { due.rank() }
-  }
+  require are_dues(dues, shares, total), priority is :by_loss(named, _) and named == favored
 
   claim every a, first in dues {
     every b, second in dues {
       if a != favored
           and first.remainder.value() > 0
-          and (second.remainder.value() == 0 or is_ahead(dues, ranks, a, b)) {
+          and (second.remainder.value() == 0 or is_ahead(dues, priority, a, b)) {
         if b == favored { second.remainder.value() == 0 } else { lost_more(shares, total, a, b) }
       }
     }
-  } by {
-    rank_follows_loss(second, first)
   }
 }
 
-proof fn deadlines_set_the_order(shares: [Fraction], total: Int, dues: [Due], deadlines: [Nat]) {
-  require are_dues(dues, shares, total), deadlines.size == dues.size
-  require every index, due in dues {
+proof fn deadlines_set_the_order(shares: [Fraction], total: Int, dues: [Due], priority: Priority) {
+  require are_dues(dues, shares, total), priority.is_for(dues)
+  require priority is :by_deadline(deadlines) and every index, due in dues {
     deadlines[index].value() == deadline(shares[index], due.units + 1)
   }
 
   claim every a in 0..dues.size {
     every b in 0..dues.size {
-      if is_ahead(dues, deadlines, a, b) { is_sooner(shares, total, a, b) }
+      if is_ahead(dues, priority, a, b) { is_sooner(shares, total, a, b) }
     }
   }
 }
 
-proof fn rank_follows_loss(a: Due, b: Due) {
-  claim if b.remainder.value() > 0 and not b.exceeds(a) { a.rank() <= b.rank() }
+// A larger loss never has a larger inverse.
+proof fn inverse_follows_loss(a: Due, b: Due) {
+  claim if b.remainder.value() > 0 and not b.exceeds(a) { a.inverted() <= b.inverted() }
 
   if b.remainder.value() > 0 and not b.exceeds(a) {
     prove a.remainder.value() > 0
-    prove a.rank() * a.remainder.value() <= a.denominator.value() * (1 << 32)
-    prove a.rank() * b.remainder.value() <= b.denominator.value() * (1 << 32)
+    prove a.inverted() * a.remainder.value() <= a.denominator.value() * (1 << 32)
+    prove a.inverted() * b.remainder.value() <= b.denominator.value() * (1 << 32)
   }
 }
 
-proof fn being_ahead_is_an_order(dues: [Due], ranks: [Nat]) {
+proof fn being_ahead_is_an_order(dues: [Due], priority: Priority) {
   claim every a in 0..dues.size {
     every b in 0..dues.size {
       every c in 0..dues.size {
-        if is_ahead(dues, ranks, a, b) and is_ahead(dues, ranks, b, c) {
-          is_ahead(dues, ranks, a, c)
+        if is_ahead(dues, priority, a, b) and is_ahead(dues, priority, b, c) {
+          is_ahead(dues, priority, a, c)
         }
       }
     }
