@@ -94,30 +94,19 @@ pub Comparison is Shown {
     claim terminates
 
     heading: List<Text> = ["recipient"] + Rule.all.map(rule => "{rule.title}") + ["best off"]
-    aligned = unicode.format_table([heading] + @rows.map(cells_of), [])
-
-    // `format_table` allows no direction marks in a cell, so a name gets its own afterward.
-    var text = ""
-    for index, line in aligned.lines() {
-      if @rows.get(index - 1) is some(row) and is_right_to_left(row.recipient) {
-        text.add("{printable(row.recipient)}{line.trim_prefix(spelled(row.recipient))}\n")
-      } else {
-        text.add("{line}\n")
-      }
-    }
-
-    text
+    in_columns([heading] + @rows.map(cells_of))
   }
 }
 
 fn cells_of(row: ComparedShare) -> List<Text> {
   claim result is [who, by_branch, by_head, by_generation, _]
-    and who == (if row.is_fallback { row.recipient + " (fallback)" } else { row.recipient })
+    and who == printable(row.recipient) + (if row.is_fallback { " (fallback)" } else { "" })
     and by_branch == row.by_branch.written()
     and by_head == row.by_head.written()
     and by_generation == row.by_generation.written()
 
-  name = if row.is_fallback { "{row.recipient} (fallback)" } else { row.recipient }
+  var name = printable(row.recipient)
+  if row.is_fallback { name.add(" (fallback)") }
   best = row.best_rules()
   verdict = if best.size == Rule.all.size {
     "any rule"
@@ -126,6 +115,31 @@ fn cells_of(row: ComparedShare) -> List<Text> {
   }
 
   [name] + Rule.all.map(rule => "{row.under(rule)}") + [verdict]
+}
+
+// Writes a line for each row, with its cells in columns that are two spaces apart. It leaves each
+// cell as it is, where `unicode.format_table` would replace the marks that `printable` adds.
+fn in_columns(rows: [List<Text>]) -> Text {
+  var widths = List<Int>()
+  for cells in rows {
+    widths.grow_to(cells.size, 0)
+    for column, cell in cells {
+      widths[column] = max(widths[column], unicode.display_width(cell))
+    }
+  }
+
+  var text = ""
+  for cells in rows {
+    for column, cell in cells {
+      text.add(cell)
+      if column == cells.size - 1 { break }
+      for _ in unicode.display_width(cell)..widths[column] + 2 { text.push(' ') }
+    }
+
+    text.push('\n')
+  }
+
+  text
 }
 
 // The claims are written in terms of these definitions, which are never compiled.

@@ -23,14 +23,16 @@ internal fn printable(name: Str) -> Text {
 
 // Spells a name so that it can't start a line or send a terminal an escape. Each character that's
 // unsafe to print becomes U+FFFD, except that the invisible marks which are common in Hebrew and
-// Arabic are left out. `unicode.format_table` does the same for a comparison.
-internal fn spelled(name: Str) -> Text {
+// Arabic are left out.
+fn spelled(name: Str) -> Text {
   spec has_unsafe = name.chars.remaining().any(c => c.is_unsafe_to_print())
 
   claim never panics
   claim terminates
   claim every byte in result.bytes { byte >= ' ' }
   claim result == name or has_unsafe
+
+  if name.is_ascii() { return printf.replace_control_chars(name) }  // It has no marks.
 
   var unmarked = ""
   for c in name.chars {
@@ -43,7 +45,7 @@ internal fn spelled(name: Str) -> Text {
 }
 
 // Whether any of a name runs from right to left.
-internal fn is_right_to_left(name: Str) -> Bool {
+fn is_right_to_left(name: Str) -> Bool {
   claim if result {
     name.chars.remaining().any(c => is_in_right_to_left_block(Int(c)))
   }

@@ -8,7 +8,7 @@ import ./fraction {
   have_equal_sums, have_total_weight, one_is_largest, sum_bottom, sum_top, weights_add_up,
   weights_keep_order, weights_make_one,
 }
-import ./names { is_right_to_left, printable, spelled }
+import ./names { printable }
 import ./rounding {
   are_close, can_keep_up, compare_with_due, empty_account_keeps_up, is_rounded_favoring,
   is_rounded_once, is_rounded_running, others_are_rounded_alike, round_once, round_running,
