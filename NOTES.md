@@ -74,7 +74,6 @@
   invisible marks U+200E, U+200F and U+061C are left out. So two names can print alike.
 - A name is right-to-left if what's printed of it has a character of bidirectional class R or AL.
   Arabic digits and vowel signs alone don't count, since they can't reorder what's around them.
-- A distribution is of the tree as it was. Changing the tree afterward doesn't affect it.
 - Decimal places out of range are refused whoever is asked about, even someone with no share, or a
   name that isn't known.
 - A payment into an account that's itself out of range is refused for that reason, even if it would
