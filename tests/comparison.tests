@@ -13,6 +13,17 @@ test "a comparison is printed as a table" {
     """
 }
 
+test "a column is as wide as its widest cell" {
+  var comparison = compare(outline("Ada\n  Ben*\n  Christabella*"))
+  comparison.rows[0].by_head = Fraction.of(1, 1000000000)
+  expect "{comparison}" == """
+    recipient     by branch  by head       by generation  best off
+    Ben           1/2        1/1000000000  1/2            by branch or by generation
+    Christabella  1/2        1/2           1/2            any rule
+
+    """
+}
+
 test "a comparison has the fallback if nobody else can receive" {
   expect compare(outline("Ada")) fails :no_fallback
   expect compare(outline("Ada"), fallback: "Ada") fails :fallback_cannot_receive("Ada")
