@@ -297,7 +297,6 @@ fn overtakes(dues: [Due], priority: Priority, a: Size, b: Size) -> Bool {
     :by_loss(favored, inverse_losses) => {
       if a == favored or b == favored { return a == favored }
       proof inverse_follows_loss(dues[a], dues[b])
-      proof inverse_follows_loss(dues[b], dues[a])
       if inverse_losses[a] is some(first) and inverse_losses[b] is some(second) {
         first.compare(second)
       } else {

@@ -65,9 +65,9 @@ proof fn canceled_sum_is_coprime(
   claim are_coprime(sum.top(), b * (d * sum.bottom()))
 
   cross_sum_is_coprime(a, b, c, d, g)
-  cross_sum_is_coprime(c, d, a, b, g)  // Now the top is coprime to b and d.
-  factors_are_coprime(sum.top(), b, h, 1)
-  factors_are_coprime(sum.top(), d, h, 1)  // It still is after canceling.
+  cross_sum_is_coprime(c, d, a, b, g)      // Now the top is coprime to b and d.
+  factors_are_coprime(sum.top(), b, h, 1)  // It still is to b after canceling.
+  factors_are_coprime(sum.top(), d, h, 1)  // The same goes for d.
   bottoms_multiply(sum.top(), d, sum.bottom())
   bottoms_multiply(sum.top(), b, d * sum.bottom())  // So it's coprime to the whole bottom.
 }

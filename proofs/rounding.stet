@@ -164,7 +164,7 @@ proof fn keeps_up(shares: [Fraction], paid: [Int], total: Int, amounts: [Int], l
       prove more.sum() == after.sum() - amounts.sum()
       sum_is_at_most(shares, later - total, more)
     } else {
-      prove after == before
+      prove after == before  // No unit was paid early.
     }
   }
 }
